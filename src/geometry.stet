@@ -1,0 +1,70 @@
+// Points, boxes, and the tree of planes that divides solid from empty space.
+import ./convex
+
+// z is up.
+pub data Point { x: i32, y: i32, z: i32 }
+
+pub Point is Shown {
+  fn text(self) -> Text { "{@x},{@y},{@z}" }
+}
+
+// A box whose sides are parallel to the axes.
+pub data Area { low: Point, high: Point } where is_below(low, high)
+
+// A point is in front of the plane if a*x + b*y + c*z > d, and behind it if that sum is less.
+pub data Plane { a: i16, b: i16, c: i16, d: i32 } where a != 0 or b != 0 or c != 0
+
+// A tree is written as a list of these. A split is followed by the whole tree that's behind its
+// plane, and then by the one that's in front.
+pub type Node = empty | solid | split(Plane)
+
+pub type Tree {
+  pub readonly nodes: List<Node>,
+  fronts: List<Size>,  // For each split, the position of the tree that's in front of it.
+}
+
+pub fn is_below(low: Point, high: Point) -> Bool {
+  low.x < high.x and low.y < high.y and low.z < high.z
+}
+
+// Boxes that only touch don't overlap.
+pub fn Area.overlaps(self, other: Area) -> Bool {
+  is_below(@low, other.high) and is_below(other.low, @high)
+}
+
+// Returns none unless the nodes are exactly one tree.
+pub fn Tree.of(take nodes: List<Node>) -> Tree? {
+  var fronts = List.filled(nodes.size, Size(0))
+  var awaiting_front = List<Size>()
+  for at, node in nodes {
+    if node is :split(_) {
+      awaiting_front.push(at)
+    } else if awaiting_front.pop() is some(split) {
+      fronts[split] = at + 1
+    } else {
+      return if at + 1 == nodes.size { Tree { nodes, fronts } } else { none }
+    }
+  }
+
+  none
+}
+
+// Whether the box shares any volume with solid space, so resting against a wall doesn't count.
+//
+// The box is really cut at each plane. Sending all of it down both sides would be simpler, but
+// would find walls that aren't there near a slanted edge, such as the lip of a ramp.
+pub fn Tree.has_solid_in(self, area: Area) -> Bool {
+  var waiting: List<(Size, convex.Piece)> = [(0, convex.Piece.box(area))]
+  while waiting.pop() is some((at, piece)) {
+    match @nodes[at] {
+      :empty => {}
+      :solid => return true
+      :split(plane) => {
+        if piece.in_front_of(plane) is some(front) { waiting.push((@fronts[at], front)) }
+        if piece.behind(plane) is some(back) { waiting.push((at + 1, back)) }
+      }
+    }
+  }
+
+  false
+}
