@@ -1,0 +1,28 @@
+# The game and its files
+
+## The level file
+Numbers are little-endian. A *point* is three i32s (x, y, z, with z up). An *area* is two points,
+the first lower than the second on every axis. An *id* is a u32 position in the list of objects.
+
+| Part | Bytes |
+|-|-|
+| magic | `PLV1` |
+| geometry | a u32 size, and then a tree |
+| objects | a u32 size, and then objects until that size is used up |
+| opening | the start, a status for each object, and then pending events up to the checksum |
+| checksum | the u32 CRC-32 (as in zip) of all that comes before it |
+
+| Record | Bytes |
+|-|-|
+| tree | 0 for empty, 1 for solid, or 2, a plane, the tree behind it and the tree in front of it |
+| plane | i16 a, b and c, not all zero, and i32 d. In front of it, ax + by + cz > d |
+| object | a u8 size and a name, a kind, a u32 count and that many links |
+| kind | 0 trigger or 1 switch, and a sensor; 2 pickup or 3 door, and an area; 4 counter and a u32 goal; 5 delay and its u32 ticks |
+| sensor | an area, u8 flags (1 once, 2 needs a pickup), and the pickup's id if it needs one |
+| link | 0 open, 1 close, 2 toggle or 3 fire, and the target's id |
+| start | a point, and the u16 degrees that the player faces, under 360 |
+| status | 0 idle, 1 on or open, 2 and a u32 count that's under the goal, or 3 spent or taken |
+| pending event | the u32 ticks left and a delay's id. They're sorted by both, with no repeats |
+
+Goals, counts and ticks are at least 1. Names are unique, and are made of ASCII letters, digits,
+`_` and `-`.

@@ -1,0 +1,271 @@
+// Reads and writes the binary level file that FORMAT.md describes.
+import crc
+import cursor { Cursor }
+import ./geometry { Area, Node, Plane, Point, Tree }
+import ./level {
+  Action, Degrees, Kind, Level, Link, Name, Object, Opening, Pending, Positive, Sensor, Start,
+  Status,
+}
+
+const magic = "PLV1"
+const once_flag: u8 = 1
+const needs_flag: u8 = 2
+
+pub type Unreadable = not_a_level | wrong_checksum | malformed(part: Text) | invalid(level.Invalid)
+
+pub Unreadable is Shown {
+  fn text(self) -> Text {
+    match self {
+      :not_a_level => "it isn't a level file"
+      :wrong_checksum => "it's damaged or cut short: the checksum is wrong"
+      :malformed(part) => "it has a malformed {part}"
+      :invalid(invalid) => "{invalid}"
+    }
+  }
+}
+
+// A section has 4 GiB or more, so its size can't be written.
+pub data TooLarge {}
+
+// A level, and the bytes of its file that come before the opening.
+pub type LevelFile { pub readonly level: Level, fixed_bytes: [u8] }
+
+pub fn decode(file: [u8]) -> LevelFile fails Unreadable {
+  if not file.starts_with(magic) { fail :not_a_level }
+  body = file[..file.size - 4]
+  if file.le32(body.size) != crc.crc32(0, body) { fail :wrong_checksum }
+
+  decode_body(body) catch e {
+    match e {
+      cursor.Error(_) => fail Unreadable.malformed("section, which ends too soon")
+      level.Invalid(invalid) => fail Unreadable.invalid(invalid)
+      Unreadable(unreadable) => fail unreadable
+    }
+  }
+}
+
+pub fn encode(whole: Level) -> List<u8> fails TooLarge {
+  var nodes = List<u8>(), objects = List<u8>()
+  for node in whole.tree.nodes { put_node(edit nodes, node) }
+  for object in whole.objects { put_object(edit objects, object) }
+
+  var fixed_bytes = copy magic.bytes
+  put_section(edit fixed_bytes, nodes)
+  put_section(edit fixed_bytes, objects)
+  finish(fixed_bytes, whole.opening)
+}
+
+// Returns the file with another opening. All that comes before it is copied, and not encoded anew.
+pub fn LevelFile.with_opening(self, opening: Opening) -> List<u8> { finish(@fixed_bytes, opening) }
+
+// ## Reading
+
+fn decode_body(body: [u8]) -> LevelFile {
+  var input = cursor.new(body)
+  _ = input.bytes(magic.size)
+  tree = read_tree(input.bytes(input.le32()))
+  objects = read_objects(input.bytes(input.le32()))
+  fixed_bytes = body[..input.position()]
+  opening = read_opening(input.rest, objects.size)
+  LevelFile { level: Level(tree, objects, opening), fixed_bytes }
+}
+
+fn read_tree(section: [u8]) -> Tree {
+  var input = cursor.new(section), nodes = List<Node>()
+  while not input.is_at_end() {
+    nodes.push(match input.u8() {
+      0 => :empty
+      1 => :solid
+      2 => :split(read_plane(edit input))
+      else => fail Unreadable.malformed("tree")
+    })
+  }
+
+  Tree.of(nodes) else fail Unreadable.malformed("tree")
+}
+
+fn read_plane(edit input: Cursor) -> Plane {
+  a = i16.wrap(input.le16())
+  b = i16.wrap(input.le16())
+  c = i16.wrap(input.le16())
+  if a == 0 and b == 0 and c == 0 { fail Unreadable.malformed("plane") }
+  Plane { a, b, c, d: i32.wrap(input.le32()) }
+}
+
+fn read_objects(section: [u8]) -> List<Object> {
+  var input = cursor.new(section), objects = List<Object>()
+  while not input.is_at_end() {
+    text = input.bytes(input.u8()).utf8() else fail Unreadable.malformed("name")
+    name = Name.of(text) else fail Unreadable.malformed("name")
+    kind = read_kind(edit input)
+    var links = List<Link>()
+    for _ in 0..input.le32() {
+      action = Action.all.get(input.u8()) else fail Unreadable.malformed("link")
+      links.push(Link { action, target: input.le32() })
+    }
+
+    objects.push(Object { name, kind, links })
+  }
+
+  objects
+}
+
+fn read_kind(edit input: Cursor) -> Kind {
+  match input.u8() {
+    0 => :trigger(read_sensor(edit input))
+    1 => :switch(read_sensor(edit input))
+    2 => :pickup(read_area(edit input))
+    3 => :door(read_area(edit input))
+    4 => :counter(Positive.of(input.le32()) else fail Unreadable.malformed("counter"))
+    5 => :delay(Positive.of(input.le32()) else fail Unreadable.malformed("delay"))
+    else => fail Unreadable.malformed("object")
+  }
+}
+
+fn read_sensor(edit input: Cursor) -> Sensor {
+  area = read_area(edit input)
+  flags = input.u8()
+  if flags > (once_flag | needs_flag) { fail Unreadable.malformed("sensor") }
+  needs = if (flags & needs_flag) != 0 { some(input.le32()) } else { none }
+  Sensor { area, is_once: (flags & once_flag) != 0, needs }
+}
+
+fn read_area(edit input: Cursor) -> Area {
+  low = read_point(edit input)
+  high = read_point(edit input)
+  if not geometry.is_below(low, high) { fail Unreadable.malformed("area") }
+  Area { low, high }
+}
+
+fn read_point(edit input: Cursor) -> Point {
+  x = i32.wrap(input.le32())
+  y = i32.wrap(input.le32())
+  Point { x, y, z: i32.wrap(input.le32()) }
+}
+
+fn read_opening(section: [u8], object_count: Size) -> Opening {
+  var input = cursor.new(section)
+  position = read_point(edit input)
+  facing = Degrees.of(input.le16()) else fail Unreadable.malformed("start")
+
+  var statuses = List<Status>(), pending = List<Pending>()
+  for _ in 0..object_count { statuses.push(read_status(edit input)) }
+  while not input.is_at_end() {
+    ticks_left = Positive.of(input.le32()) else fail Unreadable.malformed("pending event")
+    pending.push(Pending { ticks_left, delay: input.le32() })
+  }
+
+  Opening { start: Start { position, facing }, statuses, pending }
+}
+
+fn read_status(edit input: Cursor) -> Status {
+  match input.u8() {
+    0 => :idle
+    1 => :on
+    2 => :counted(Positive.of(input.le32()) else fail Unreadable.malformed("status"))
+    3 => :spent
+    else => fail Unreadable.malformed("status")
+  }
+}
+
+// ## Writing
+
+fn finish(fixed_bytes: [u8], opening: Opening) -> List<u8> {
+  var out = copy fixed_bytes
+  put_point(edit out, opening.start.position)
+  out.put_le16(opening.start.facing)
+  for status in opening.statuses { put_status(edit out, status) }
+  for event in opening.pending {
+    out.put_le32(event.ticks_left)
+    out.put_le32(event.delay)
+  }
+
+  out.put_le32(crc.crc32(0, out))
+  out
+}
+
+fn put_section(edit out: List<u8>, section: [u8]) {
+  out.put_le32(u32.of(section.size) else fail TooLarge {})
+  out.extend(section)
+}
+
+fn put_node(edit out: List<u8>, node: Node) {
+  match node {
+    :empty => out.push(0)
+    :solid => out.push(1)
+    :split(plane) => {
+      out.push(2)
+      for part in [plane.a, plane.b, plane.c] { out.put_le16(u16.wrap(part)) }
+      out.put_le32(u32.wrap(plane.d))
+    }
+  }
+}
+
+fn put_object(edit out: List<u8>, object: Object) {
+  out.push(u8(object.name.size))
+  out.extend(object.name)
+  match object.kind {
+    :trigger(sensor) => {
+      out.push(0)
+      put_sensor(edit out, sensor)
+    }
+    :switch(sensor) => {
+      out.push(1)
+      put_sensor(edit out, sensor)
+    }
+    :pickup(area) => {
+      out.push(2)
+      put_area(edit out, area)
+    }
+    :door(area) => {
+      out.push(3)
+      put_area(edit out, area)
+    }
+    :counter(goal) => {
+      out.push(4)
+      out.put_le32(goal)
+    }
+    :delay(ticks) => {
+      out.push(5)
+      out.put_le32(ticks)
+    }
+  }
+
+  out.put_le32(u32.of(object.links.size) else fail TooLarge {})
+  for link in object.links {
+    out.push(u8(Int(link.action)))
+    out.put_le32(link.target)
+  }
+}
+
+fn put_sensor(edit out: List<u8>, sensor: Sensor) {
+  put_area(edit out, sensor.area)
+  var flags: u8 = 0
+  if sensor.is_once { flags |= once_flag }
+  if sensor.needs is not none { flags |= needs_flag }
+  out.push(flags)
+  if sensor.needs is some(pickup) { out.put_le32(pickup) }
+}
+
+fn put_area(edit out: List<u8>, area: Area) {
+  put_point(edit out, area.low)
+  put_point(edit out, area.high)
+}
+
+fn put_point(edit out: List<u8>, point: Point) {
+  out.put_le32(u32.wrap(point.x))
+  out.put_le32(u32.wrap(point.y))
+  out.put_le32(u32.wrap(point.z))
+}
+
+fn put_status(edit out: List<u8>, status: Status) {
+  match status {
+    :idle => out.push(0)
+    :on => out.push(1)
+    :counted(count) => {
+      out.push(2)
+      out.put_le32(count)
+    }
+    :spent => out.push(3)
+  }
+}
