@@ -26,3 +26,19 @@ the first lower than the second on every axis. An *id* is a u32 position in the 
 
 Goals, counts and ticks are at least 1. Names are unique, and are made of ASCII letters, digits,
 `_` and `-`.
+
+## A level's source
+This is the text that `practice build` turns into a level file. Indentation and blank lines mean
+nothing, and `#` begins a comment. A point is written `X,Y,Z`. demo/foundry.txt is an example.
+
+| Line | Meaning |
+|-|-|
+| `plane A,B,C D`, `solid`, `empty` | The tree, in the same order as in the file |
+| `trigger NAME LOW HIGH [once] [needs PICKUP]` | A trigger, between two points |
+| `switch NAME LOW HIGH [once] [needs PICKUP]` | A switch |
+| `pickup NAME LOW HIGH`, `door NAME LOW HIGH` | A pickup, or a door |
+| `counter NAME GOAL`, `delay NAME TICKS` | A counter, or a delay |
+| `open DOOR`, `close DOOR`, `toggle DOOR`, `fire NAME` | A link of the object above it |
+| `start POINT facing DEGREES` | Where the player begins |
+| `state NAME STATE` | An object that doesn't begin idle, but `on`, `open`, `spent`, `taken` or at a count |
+| `pending DELAY TICKS` | An event that's pending as the level begins |

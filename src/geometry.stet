@@ -8,6 +8,19 @@ pub Point is Shown {
   fn text(self) -> Text { "{@x},{@y},{@z}" }
 }
 
+pub Point is FromText {
+  misfit = "must be three whole numbers, as in 128,-64,0"
+
+  fn read(text: Str) -> Point? {
+    [x, y, z] = text.split(',').list() else return none
+    Point {
+      x: try i32.of(try x.to_int()),
+      y: try i32.of(try y.to_int()),
+      z: try i32.of(try z.to_int()),
+    }
+  }
+}
+
 // A box whose sides are parallel to the axes.
 pub data Area { low: Point, high: Point } where is_below(low, high)
 
