@@ -3,11 +3,13 @@ import cli
 import io
 import system
 import ./level_file
+import ./listing
 import ./source
 
 // Rewrites a level to begin partway through a route. FORMAT.md describes the files.
 type Command =
   | build(source: cli.File, BuildOptions)  // turn a level's text source into a level file
+  | show(level: cli.File)                  // print a level file as text source
 
 data BuildOptions {
   out: cli.File,  // the level file to write
@@ -34,6 +36,7 @@ fn main() -> u8 {
 fn run(command: Command) {
   match command {
     :build(source_file, options) => build(source_file.path(), options.out.path())
+    :show(level) => show(level.path())
   }
 }
 
@@ -48,11 +51,21 @@ fn build(source_path: Path, out: Path) {
   save(out, file)
 }
 
+fn show(path: Path) {
+  file = read(path)
+  decoded = level_file.decode(file) catch e { fail Failure.bad_input("{path}: {e}") }
+  print(listing.of(decoded.level))
+}
+
 fn refuse_to_overwrite(input: Path, out: Path) {
   is_same = io.is_same_file(input, out) catch e { fail Failure.bad_input(e.unquoted()) }
   if is_same {
     fail Failure.bad_input("{input} is an input, so --out can't replace it")
   }
+}
+
+fn read(path: Path) -> List<u8> {
+  io.read(path) catch e { fail Failure.bad_input(e.unquoted()) }
 }
 
 fn read_text(path: Path) -> Text {
@@ -61,6 +74,12 @@ fn read_text(path: Path) -> Text {
 
 fn save(path: Path, file: [u8]) {
   io.save(path, file) catch e { fail Failure.write_failed(e.unquoted()) }
+}
+
+fn print(text: Str) {
+  io.with_stdout(add => add(text)) catch e {
+    fail Failure.write_failed("the output is incomplete: {e.text()}")
+  }
 }
 
 fn report(exit_code: u8, message: Str) -> u8 {

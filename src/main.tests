@@ -40,3 +40,12 @@ test "build says what's wrong, and writes nothing" with scenarios {
 test "whatever fails, build writes a whole level or nothing" with scenarios {
   with_tool(() => check_all_or_nothing("build source -o out"))
 }
+
+test "what show prints builds back to the same file" with scenarios {
+  with_tool(() => {
+    write_file("shown", run_command("show level").stdout)
+    expect run_command("build shown -o again") == CommandResult {}
+    expect read_file_bytes("again") == read_file_bytes("level")
+    expect run_command("show source") == failed(2, "source: it isn't a level file")
+  })
+}
