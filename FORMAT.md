@@ -1,5 +1,24 @@
 # The game and its files
 
+## How the game plays
+Time is counted in ticks, from 0 as the level begins. When an object *fires*, it sends a signal
+down each of its links, in order.
+
+| Object | What it does |
+|-|-|
+| trigger | Fires when the player touches it. If it's `once`, it's then spent. |
+| switch | Fires when the player presses it, and flips between off and on. If it's `once`, it's spent instead. |
+| pickup | Fires when the player takes it. The player carries it from then on, in a practice level too. |
+| door | Is opened, closed or toggled by a signal. While it's closed, its area is solid. |
+| counter | Counts `fire` signals. At its goal it fires, and is spent. |
+| delay | Fires a fixed number of ticks after each `fire` signal, so it can have several events pending. Signals on the same tick make one event. |
+
+- Touching something that's spent does nothing. Nor does touching a trigger or a switch without the
+  pickup that it `needs`.
+- A counter that reaches its goal fires after the objects that are already firing or waiting to.
+- On each tick, the delays that are due go off first, in the order of the level's objects, and then
+  the player's touches happen. Each runs its whole course before the next.
+
 ## The level file
 Numbers are little-endian. A *point* is three i32s (x, y, z, with z up). An *area* is two points,
 the first lower than the second on every axis. An *id* is a u32 position in the list of objects.

@@ -83,7 +83,10 @@ pub fn Kind.is_one_time(self) -> Bool {
   }
 }
 
-fn Kind.needs(self) -> Id? {
+// Whether the player can set off an object of this kind. The others only answer to signals.
+pub fn Kind.is_touchable(self) -> Bool { self is :trigger(_) | :switch(_) | :pickup(_) }
+
+pub fn Kind.needs(self) -> Id? {
   match self {
     :trigger(sensor) | :switch(sensor) => sensor.needs
     :pickup(_) | :door(_) | :counter(_) | :delay(_) => none

@@ -1,0 +1,131 @@
+// Plays a level's objects by the rules in FORMAT.md. It jumps from one event to the next, so quiet
+// stretches cost nothing.
+import sorted { SortedMap }
+import ./level { Id, Level, Link, Object, Opening, Pending, Positive, Start, Status }
+
+pub type Tick = u32
+
+// Why something happened.
+pub data Cause {
+  tick: Tick,
+  sender: Id?,  // The object that sent the signal, or none for the player.
+  line: Size?,  // The route's line that set it all off, or none for an event that the level had.
+}
+
+// The reason that a touch did nothing.
+pub type NoEffect = already_spent | lacks(pickup: Id)
+
+pub type Game {
+  objects: [Object],
+  pub readonly now: Tick,
+  pub readonly statuses: List<Status>,
+  pub readonly causes: List<Cause?>,  // What last changed each status.
+
+  // Each pending event's tick and delay, and what started it, or none if the level began with it.
+  // They're all after `now`.
+  events: SortedMap<(Int, Id), Cause?>,
+}
+
+pub fn Game.new(played: Level) -> Game {
+  var events = SortedMap<(Int, Id), Cause?>.new()
+  for event in played.opening.pending { _ = events.put((event.ticks_left, event.delay), none) }
+  Game {
+    objects: played.objects,
+    now: 0,
+    statuses: played.opening.statuses,
+    causes: List<Cause?>.filled(played.objects.size, none),
+    events,
+  }
+}
+
+// Lets time pass, and sets off every event that's due, including those on `tick` itself.
+pub fn Game.wait_until(edit self, tick: Tick) {
+  require tick >= @now
+
+  while @events.first() is some(next) and next.key.0 <= tick {
+    event = @events.pop_first() else panic("there's a first event")
+    (due, delay) = event.key
+    @now = Tick(due)
+    @fire(delay, if event.value is some(cause) { cause.line } else { none })
+  }
+
+  @now = tick
+}
+
+// The player touches an object, as this line of the route says. Returns none if that worked.
+pub fn Game.touch(edit self, id: Id, line: Size) -> NoEffect? {
+  require @objects[id].kind.is_touchable()
+
+  kind = @objects[id].kind
+  if @statuses[id] is :spent { return :already_spent }
+  if kind.needs() is some(pickup) and @statuses[pickup] is not :spent { return :lacks(pickup) }
+
+  cause = Cause { tick: @now, sender: none, line }
+  if kind.is_one_time() {
+    @set(id, :spent, cause)
+  } else if kind is :switch(_) {
+    @set(id, flipped(@statuses[id]), cause)
+  }
+
+  @fire(id, line)
+  none
+}
+
+// Returns the opening of a level that begins at this moment.
+pub fn Game.snapshot(self, start: Start) -> Opening {
+  pending =
+    @events.keys().map(((due, delay)) => Pending { ticks_left: Positive(due - @now), delay })
+  Opening { start, statuses: @statuses, pending }
+}
+
+// Returns what started one of the snapshot's events, or none if the level began with it.
+pub fn Game.cause_of(self, event: Pending) -> Cause? {
+  @events.get((Int(@now) + event.ticks_left, event.delay)) else panic("the event isn't pending")
+}
+
+// This always ends, since only a counter passes a signal on at once, and each does so just once.
+fn Game.fire(edit self, first: Id, line: Size?) {
+  var firing = Deque<Id>()
+  firing.push_back(first)
+  while firing.pop_front() is some(sender) {
+    for link in @objects[sender].links {
+      if @signal(link, Cause { tick: @now, sender, line }) { firing.push_back(link.target) }
+    }
+  }
+}
+
+// Returns true if the link's target now has to fire.
+fn Game.signal(edit self, link: Link, cause: Cause) -> Bool {
+  id = link.target
+  status = @statuses[id]
+  if status is :spent { return false }
+
+  match (link.action, @objects[id].kind) {
+    (:open, _) => @set(id, :on, cause)
+    (:close, _) => @set(id, :idle, cause)
+    (:toggle, _) => @set(id, flipped(status), cause)
+    (:fire, :counter(goal)) => {
+      count = if status is :counted(so_far) { so_far + 1 } else { 1 }
+      @set(id, if count == goal { :spent } else { :counted(count) }, cause)
+      return count == goal
+    }
+    (:fire, :delay(ticks)) => {
+      key = (Int(@now) + ticks, id)
+      if not @events.has(key) { _ = @events.put(key, cause) }
+    }
+    (:fire, _) => panic("a level only fires counters and delays")
+  }
+
+  false
+}
+
+// A signal that changes nothing, such as one that opens an open door, doesn't become the cause.
+fn Game.set(edit self, id: Id, status: Status, cause: Cause) {
+  if @statuses[id] == status { return }
+  @statuses[id] = status
+  @causes[id] = cause
+}
+
+fn flipped(status: Status) -> Status {
+  if status is :on { :idle } else { :on }
+}
