@@ -61,3 +61,8 @@ nothing, and `#` begins a comment. A point is written `X,Y,Z`. demo/foundry.txt 
 | `start POINT facing DEGREES` | Where the player begins |
 | `state NAME STATE` | An object that doesn't begin idle, but `on`, `open`, `spent`, `taken` or at a count |
 | `pending DELAY TICKS` | An event that's pending as the level begins |
+
+## A route
+A route is text too. Each line is `TICK NAME`, and says that the player touched that trigger, switch
+or pickup on that tick. Ticks go from 0 to 4294967295, and never back. They count from the beginning
+of the level that the route is used with, even if that's a practice level.
