@@ -1,0 +1,47 @@
+// The player's box, and where it may start.
+import ./geometry { Area, Point }
+import ./level { Level, Status }
+
+const half_width = 16
+const height = 56
+
+pub type Blocked = wall(box: Area) | door(box: Area, name: Text) | edge_of_world
+
+pub Blocked is Shown {
+  fn text(self) -> Text {
+    match self {
+      :wall(box) => "the player's box, from {box.low} to {box.high}, would be inside a wall"
+      :door(box, name) =>
+        "the player's box, from {box.low} to {box.high}, would be inside the closed door {name}"
+      :edge_of_world => "the player's box would reach past the game's coordinates"
+    }
+  }
+}
+
+// Returns the box of a player whose feet are here, if there's room for it while the level's objects
+// have these statuses.
+pub fn place(feet: Point, played: Level, statuses: [Status]) -> Area fails Blocked {
+  box = box_at(feet) else fail :edge_of_world
+  if played.tree.has_solid_in(box) { fail :wall(box) }
+  for id, object in played.objects {
+    if object.kind is :door(area) and statuses[id] is not :on and area.overlaps(box) {
+      fail :door(box, object.name)
+    }
+  }
+
+  box
+}
+
+fn box_at(feet: Point) -> Area? {
+  low = try moved(feet, -half_width, 0)
+  high = try moved(feet, half_width, height)
+  Area { low, high }
+}
+
+fn moved(point: Point, sideways: Int, up: Int) -> Point? {
+  Point {
+    x: try i32.of(point.x + sideways),
+    y: try i32.of(point.y + sideways),
+    z: try i32.of(point.z + up),
+  }
+}
