@@ -2,29 +2,50 @@
 import cli
 import io
 import system
+import ./game { Tick }
+import ./geometry { Point }
+import ./level { Degrees, Start }
 import ./level_file
 import ./listing
+import ./practice
+import ./route
 import ./source
 
 // Rewrites a level to begin partway through a route. FORMAT.md describes the files.
 type Command =
+  | make(level: cli.File, route: cli.File, MakeOptions)  // write a practice level
   | build(source: cli.File, BuildOptions)  // turn a level's text source into a level file
-  | show(level: cli.File)                  // print a level file as text source
+  | show(level: cli.File)  // print a level file as text source
+
+data MakeOptions {
+  start: Point,      // where the middle of the player's feet will be
+  facing: Degrees?,  // which way the player will face; by default, as in the level
+  tick: Tick?,       // how far into the route to begin; by default, at its last touch
+  out: cli.File,     // the practice level to write
+}
 
 data BuildOptions {
   out: cli.File,  // the level file to write
 }
 
 Command is cli.Cli
+
+MakeOptions is cli.Cli {
+  start as "--start X,Y,Z"
+  facing as "--facing DEGREES"
+  out as "-o --out FILE"
+}
+
 BuildOptions is cli.Cli { out as "-o --out FILE" }
 
 // Each case holds the message for the user.
-type Failure = bad_input(Text) | write_failed(Text)
+type Failure = start_refused(Text) | bad_input(Text) | write_failed(Text)
 
 fn main() -> u8 {
   command = cli.read<Command>("practice") catch e { return cli.report(e) }
   run(command) catch failure {
     return match failure {
+      :start_refused(message) => report(1, message)
       :bad_input(message) => report(2, message)
       :write_failed(message) => report(3, message)
     }
@@ -35,9 +56,31 @@ fn main() -> u8 {
 
 fn run(command: Command) {
   match command {
-    :build(source_file, options) => build(source_file.path(), options.out.path())
-    :show(level) => show(level.path())
+    :make(level_name, route_name, options) => make(level_name.path(), route_name.path(), options)
+    :build(source_name, options) => build(source_name.path(), options.out.path())
+    :show(level_name) => show(level_name.path())
   }
+}
+
+fn make(level_path: Path, route_path: Path, options: MakeOptions) {
+  out = options.out.path()
+  refuse_to_overwrite(level_path, out)
+  refuse_to_overwrite(route_path, out)
+
+  file = read(level_path)
+  original = level_file.decode(file) catch e { fail Failure.bad_input("{level_path}: {e}") }
+  route_text = read_text(route_path)
+  taken = route.parse(route_text, original.level.objects) catch e {
+    fail Failure.bad_input("{route_path}: {e}")
+  }
+
+  facing = options.facing else original.level.opening.start.facing
+  start = Start { position: options.start, facing }
+  made = practice.make(original, taken, options.tick else taken.end(), start) catch e {
+    fail Failure.start_refused("can't start at {start.position}: {e}")
+  }
+
+  save(out, made.file)
 }
 
 fn build(source_path: Path, out: Path) {

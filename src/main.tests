@@ -4,13 +4,19 @@ import server/scenarios {
 }
 
 const foundry: [u8] = embed "../demo/foundry.txt"
+const foundry_route: [u8] = embed "../demo/route.txt"
 
-// Runs a test's commands on a machine that has the demo level, as `source` and built as `level`.
+// Runs a test's commands on a machine that has the demo's `source`, its `level` and its `route`.
 fn with_tool(scene: fn()) {
-  scenarios.run(main, autostart: false, files: [("source", foundry)], () => {
-    expect run_command("build source -o level") == CommandResult {}
-    scene()
-  })
+  scenarios.run(
+    main,
+    autostart: false,
+    files: [("source", foundry), ("route", foundry_route)],
+    () => {
+      expect run_command("build source -o level") == CommandResult {}
+      scene()
+    },
+  )
 }
 
 fn failed(exit_code: Int, message: Str) -> CommandResult {
@@ -48,4 +54,73 @@ test "what show prints builds back to the same file" with scenarios {
     expect read_file_bytes("again") == read_file_bytes("level")
     expect run_command("show source") == failed(2, "source: it isn't a level file")
   })
+}
+
+test "make saves the state that the route leaves" with scenarios {
+  with_tool(() => {
+    expect run_command(
+      "make level route --tick 1590 --start 1200,256,0 --facing 5 -o out"
+    ).exit_code == 0
+    expect run_command("show out").stdout.ends_with("""
+      start 1200,256,0 facing 5
+      state entrance spent
+      state red_key taken
+      state key_panel spent
+      state gate open
+      state north_valve spent
+      state south_valve spent
+      state valves spent
+      state furnace_door open
+      state armor taken
+      state crusher open
+      state shutter_button on
+      state shutter open
+      state secrets 1
+      pending crusher_cycle 130
+      pending shutter_timer 210
+
+      """)
+  })
+}
+
+test "by default, make plays the whole route and keeps the way that the player faces"
+    with scenarios {
+  with_tool(() => {
+    write_file("nothing", "")
+    _ = run_command("make level nothing --start 64,64,0 --facing 90 -o turned")
+    _ = run_command("make turned route --start 64,64,0 -o implicit")
+    _ = run_command("make level route --start 64,64,0 --facing 90 --tick 1900 -o explicit")
+    expect read_file_bytes("implicit") is some(file) and read_file_bytes("explicit") == file
+  })
+}
+
+test "make refuses a bad start or a bad input, and leaves the output as it was" with scenarios {
+  with_tool(() => {
+    write_file("out", "old")
+    expect run_command("make level route --start -5,64,0 -o out") == failed(
+      1,
+      "can't start at -5,64,0: the player's box, from -21,48,0 to 11,80,56, would be inside a wall",
+    )
+    expect run_command("make level route --start 528,256,0 --tick 409 -o out").stderr
+      .ends_with("would be inside the closed door gate\n")
+    expect run_command("make route route --start 64,64,0 -o out")
+      == failed(2, "route: it isn't a level file")
+    expect run_command("make level source --start 64,64,0 -o out")
+      == failed(2, "source: line 10: expected a tick and an object's name")
+    bad_option = each("--start 1,2", "--start 64,64,0 --facing 360", "--start 64,64,0 --tick -1")
+    expect run_command("make level route {bad_option} -o out").exit_code == 2
+    expect read_file_bytes("out") == "old".bytes
+  })
+}
+
+test "make never replaces its inputs" with scenarios {
+  with_tool(() => {
+    input = each("level", "route")
+    expect run_command("make level route --start 64,64,0 -o ./{input}")
+      == failed(2, "{input} is an input, so --out can't replace it")
+  })
+}
+
+test "whatever fails, make writes a whole level or nothing" with scenarios {
+  with_tool(() => check_all_or_nothing("make level route --start 64,64,0 -o out"))
 }

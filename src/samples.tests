@@ -70,3 +70,16 @@ fn used(kind: Kind) -> Status {
     else => :idle
   }
 }
+
+// Returns the ticks and names of some touches, in order. Many share a tick.
+pub fn random_touches(edit rng: Rng, played: Level) -> List<(Int, Text)> {
+  names: List<Text> =
+    played.objects.filter(object => object.kind.is_touchable()).map(object => object.name)
+  List
+    .filled_by(rng.below(20), _ => (rng.below(30), names[rng.below(names.size)]))
+    .sorted_by(((tick, _)) => tick)
+}
+
+pub fn route_text(touches: [(Int, Text)]) -> Text {
+  touches.map(((tick, name)) => "{tick} {name}\n").join("")
+}
