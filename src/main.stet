@@ -2,6 +2,7 @@
 import cli
 import io
 import system
+import ./explain
 import ./game { Tick }
 import ./geometry { Point }
 import ./level { Degrees, Start }
@@ -81,6 +82,7 @@ fn make(level_path: Path, route_path: Path, options: MakeOptions) {
   }
 
   save(out, made.file)
+  print(explain.text(original.level, made))
 }
 
 fn build(source_path: Path, out: Path) {

@@ -20,7 +20,20 @@ expect_text() {
 }
 
 expect_exit 0 "$PROGRAM" build "$demo/foundry.txt" -o foundry.lvl
-expect_text foundry.lvl PLV1
+expect_exit 0 "$PROGRAM" make foundry.lvl "$demo/route.txt" --tick 1590 --start 1200,256,0 -o jump.lvl
+diff "$demo/explanation.txt" out
+
+# The geometry's size is in bytes 4 to 7, and the geometry follows it.
+geometry_size=$(od -An -tu1 -j4 -N2 foundry.lvl | awk '{ print $1 + 256 * $2 }')
+cmp -n $((8 + geometry_size)) foundry.lvl jump.lvl
+
+expect_exit 1 "$PROGRAM" make foundry.lvl "$demo/route.txt" --start 1484,256,100 -o never.lvl
+expect_text err 'inside a wall'
+test ! -e never.lvl
+
+ln -s foundry.lvl link.lvl
+expect_exit 2 "$PROGRAM" make foundry.lvl "$demo/route.txt" --start 64,64,0 -o link.lvl
+expect_text err 'is an input'
 
 expect_exit 2 "$PROGRAM" build missing -o never.lvl
 expect_text err 'no such file or folder'
