@@ -73,8 +73,15 @@ pub fn Tree.has_solid_in(self, area: Area) -> Bool {
       :empty => {}
       :solid => return true
       :split(plane) => {
-        if piece.in_front_of(plane) is some(front) { waiting.push((@fronts[at], front)) }
-        if piece.behind(plane) is some(back) { waiting.push((at + 1, back)) }
+        // A solid of many faces has an empty leaf at each, whose pieces would pile up in memory.
+        (back, front) = (at + 1, @fronts[at])
+        if @nodes[front] is not :empty and piece.in_front_of(plane) is some(part) {
+          waiting.push((front, part))
+        }
+
+        if @nodes[back] is not :empty and piece.behind(plane) is some(part) {
+          waiting.push((back, part))
+        }
       }
     }
   }

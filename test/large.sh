@@ -1,0 +1,35 @@
+#!/bin/sh
+# Runs each command on a level that's far larger and deeper than a real one.
+set -eu
+count=200000
+
+# The tree is `count` planes deep. Then come 2,001 planes that all cut the player's box, and make a
+# rounded ridge whose top is the line x = 0, z = 0. One touch runs down a chain of `count` counters,
+# and starts a delay that goes off on every tick from then on.
+awk -v count=$count 'BEGIN {
+  for (i = 0; i < count; i++) print "plane 1,0,0", 1000000 - i
+  for (i = -1000; i <= 1000; i++) print "plane " 2 * i ",0,1000", int(i * i / 100)
+  print "solid"
+  for (i = 0; i < count + 2001; i++) print "empty"
+  print "trigger plate 0,0,500 1,1,501\nfire c0\nfire slow"
+  for (i = 0; i < count; i++) print "counter c" i, 1 "\nfire c" i + 1
+  print "delay c" count, 1 "\nfire c" count "\ntoggle gate"
+  print "door gate 0,0,500 1,1,501\ndelay slow 4000000\nstart 0,0,100 facing 0"
+}' > source
+awk -v count=$count 'BEGIN { for (i = 0; i < count; i++) print i, "plate" }' > route
+
+"$PROGRAM" build source -o level
+"$PROGRAM" make level route --tick 3000001 --start 0,0,0 -o practice > explanation
+test "$(grep -c '1 of 1, spent' explanation)" = $count
+
+"$PROGRAM" show practice > listing
+test "$(grep -c '^pending slow' listing)" = $count
+grep -qx 'pending slow 999999' listing
+grep -qx 'state gate open' listing
+"$PROGRAM" build listing -o again
+cmp practice again
+
+code=0
+"$PROGRAM" make level route --start 0,0,-20 -o never 2> err || code=$?
+test $code = 1
+grep -q 'inside a wall' err
