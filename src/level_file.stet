@@ -28,9 +28,21 @@ pub Unreadable is Shown {
 pub data TooLarge {}
 
 // A level, and the bytes of its file that come before the opening.
-pub type LevelFile { pub readonly level: Level, fixed_bytes: [u8] }
+pub type LevelFile { pub readonly level: Level, pub readonly fixed_bytes: [u8] }
+  claim has_geometry(@fixed_bytes)
+
+// Where FORMAT.md says that a file's geometry ends. It begins at byte 8.
+pub spec fn geometry_end(file: [u8]) -> Int { 8 + Int(file.le32(4) else 0) }
+
+pub spec fn has_geometry(file: [u8]) -> Bool { geometry_end(file) <= file.size }
+
+pub spec fn same_geometry(a: [u8], b: [u8]) -> Bool {
+  has_geometry(a) and has_geometry(b) and a[8..geometry_end(a)] == b[8..geometry_end(b)]
+}
 
 pub fn decode(file: [u8]) -> LevelFile fails Unreadable {
+  claim if succeeds { file.starts_with(result.fixed_bytes) }
+
   if not file.starts_with(magic) { fail :not_a_level }
   body = file[..file.size - 4]
   if file.le32(body.size) != crc.crc32(0, body) { fail :wrong_checksum }
@@ -56,11 +68,17 @@ pub fn encode(whole: Level) -> List<u8> fails TooLarge {
 }
 
 // Returns the file with another opening. All that comes before it is copied, and not encoded anew.
-pub fn LevelFile.with_opening(self, opening: Opening) -> List<u8> { finish(@fixed_bytes, opening) }
+pub fn LevelFile.with_opening(self, opening: Opening) -> List<u8> {
+  claim result.starts_with(@fixed_bytes)
+
+  finish(@fixed_bytes, opening)
+}
 
 // ## Reading
 
 fn decode_body(body: [u8]) -> LevelFile {
+  claim if succeeds { body.starts_with(result.fixed_bytes) }
+
   var input = cursor.new(body)
   _ = input.bytes(magic.size)
   tree = read_tree(input.bytes(input.le32()))

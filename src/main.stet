@@ -42,6 +42,9 @@ BuildOptions is cli.Cli { out as "-o --out FILE" }
 // Each case holds the message for the user.
 type Failure = start_refused(Text) | bad_input(Text) | write_failed(Text)
 
+// Files are only written by `io.save`, which is all or nothing.
+claim never uses files except [files.read, io.save]
+
 fn main() -> u8 {
   command = cli.read<Command>("practice") catch e { return cli.report(e) }
   run(command) catch failure {
@@ -64,6 +67,13 @@ fn run(command: Command) {
 }
 
 fn make(level_path: Path, route_path: Path, options: MakeOptions) {
+  // What's saved has the geometry of the level that was read, byte for byte.
+  claim before io.save(_, saved, _) {
+    any io.read(from, _) returned contents {
+      from == level_path and level_file.same_geometry(saved, contents)
+    }
+  }
+
   out = options.out.path()
   refuse_to_overwrite(level_path, out)
   refuse_to_overwrite(route_path, out)

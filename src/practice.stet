@@ -17,6 +17,8 @@ pub data Practice { file: List<u8>, opening: Opening, player_box: Area, run: Run
 
 // The practice level begins after all that happens on `tick`.
 pub fn make(original: LevelFile, taken: Route, tick: Tick, start: Start) -> Practice {
+  claim if succeeds { result.file.starts_with(original.fixed_bytes) }
+
   run = play(original.level, taken, tick)
   opening = run.game.snapshot(start)
   player_box = player.place(start.position, original.level, opening.statuses)
