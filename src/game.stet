@@ -16,7 +16,7 @@ pub data Cause {
 pub type NoEffect = already_spent | lacks(pickup: Id)
 
 pub type Game {
-  objects: [Object],
+  pub readonly objects: [Object],
   pub readonly now: Tick,
   pub readonly statuses: List<Status>,
   pub readonly causes: List<Cause?>,  // What last changed each status.
@@ -25,8 +25,19 @@ pub type Game {
   // They're all after `now`.
   events: SortedMap<(Int, Id), Cause?>,
 }
+  claim @events.is_valid()
+  claim every method { stays_spent(old @statuses, @statuses) }
+
+pub spec fn stays_spent(was: [Status], now: [Status]) -> Bool {
+  now.size == was.size and every id in 0..was.size {
+    if was[id] is :spent { now[id] is :spent }
+  }
+}
 
 pub fn Game.new(played: Level) -> Game {
+  claim result.now == 0 and result.statuses == played.opening.statuses
+  claim result.objects == played.objects
+
   var events = SortedMap<(Int, Id), Cause?>.new()
   for event in played.opening.pending { _ = events.put((event.ticks_left, event.delay), none) }
   Game {
@@ -41,6 +52,7 @@ pub fn Game.new(played: Level) -> Game {
 // Lets time pass, and sets off every event that's due, including those on `tick` itself.
 pub fn Game.wait_until(edit self, tick: Tick) {
   require tick >= @now
+  claim @now == tick and @objects == old @objects
 
   while @events.first() is some(next) and next.key.0 <= tick {
     event = @events.pop_first() else panic("there's a first event")
@@ -55,6 +67,12 @@ pub fn Game.wait_until(edit self, tick: Tick) {
 // The player touches an object, as this line of the route says. Returns none if that worked.
 pub fn Game.touch(edit self, id: Id, line: Size) -> NoEffect? {
   require @objects[id].kind.is_touchable()
+  claim @now == old @now and @objects == old @objects
+
+  // What's spent doesn't fire again, and a one-time object that does fire is spent.
+  claim if (old @statuses)[id] is :spent { identical(self, old self) }
+  claim if result is not :lacks(_) and @objects[id].kind.is_one_time() { @statuses[id] is :spent }
+  claim if result is :lacks(pickup) { @objects[id].kind.needs() == pickup }
 
   kind = @objects[id].kind
   if @statuses[id] is :spent { return :already_spent }
@@ -96,6 +114,10 @@ fn Game.fire(edit self, first: Id, line: Size?) {
 
 // Returns true if the link's target now has to fire.
 fn Game.signal(edit self, link: Link, cause: Cause) -> Bool {
+  // A counter that's spent doesn't fire again, and one that does fire is spent.
+  claim if (old @statuses)[link.target] is :spent { not result and identical(self, old self) }
+  claim if result { @statuses[link.target] is :spent }
+
   id = link.target
   status = @statuses[id]
   if status is :spent { return false }
@@ -121,6 +143,8 @@ fn Game.signal(edit self, link: Link, cause: Cause) -> Bool {
 
 // A signal that changes nothing, such as one that opens an open door, doesn't become the cause.
 fn Game.set(edit self, id: Id, status: Status, cause: Cause) {
+  proved require @statuses.get(id) is some(current) and current is not :spent
+
   if @statuses[id] == status { return }
   @statuses[id] = status
   @causes[id] = cause

@@ -21,6 +21,19 @@ pub Blocked is Shown {
 // Returns the box of a player whose feet are here, if there's room for it while the level's objects
 // have these statuses.
 pub fn place(feet: Point, played: Level, statuses: [Status]) -> Area fails Blocked {
+  claim if succeeds {
+    is_player_at(result, feet) and not played.tree.has_solid_in(result)
+  }
+
+  // No part of the player is in a door that isn't open.
+  claim if succeeds {
+    every id, object in played.objects {
+      if object.kind is :door(area) and statuses[id] is not :on {
+        every cell: Point { not (has_cell(area, cell) and has_cell(result, cell)) }
+      }
+    }
+  }
+
   box = box_at(feet) else fail :edge_of_world
   if played.tree.has_solid_in(box) { fail :wall(box) }
   for id, object in played.objects {
@@ -30,6 +43,22 @@ pub fn place(feet: Point, played: Level, statuses: [Status]) -> Area fails Block
   }
 
   box
+}
+
+spec fn is_player_at(box: Area, feet: Point) -> Bool {
+  box.low.x == feet.x - 16
+    and box.low.y == feet.y - 16
+    and box.low.z == feet.z
+    and box.high.x == feet.x + 16
+    and box.high.y == feet.y + 16
+    and box.high.z == feet.z + 56
+}
+
+// Whether the area has the unit cube whose lowest corner is `cell`.
+spec fn has_cell(area: Area, cell: Point) -> Bool {
+  area.low.x <= cell.x < area.high.x
+    and area.low.y <= cell.y < area.high.y
+    and area.low.z <= cell.z < area.high.z
 }
 
 fn box_at(feet: Point) -> Area? {

@@ -1,7 +1,7 @@
 // Makes a practice level: plays a route up to a tick, and saves how things then stand.
 import ./game { Game, NoEffect, Tick }
 import ./geometry { Area }
-import ./level { Level, Opening, Start }
+import ./level { Level, Opening, Sensor, Start, Status }
 import ./level_file { LevelFile }
 import ./player
 import ./route { Route, Touch }
@@ -19,15 +19,47 @@ pub data Practice { file: List<u8>, opening: Opening, player_box: Area, run: Run
 pub fn make(original: LevelFile, taken: Route, tick: Tick, start: Start) -> Practice {
   claim if succeeds { result.file.starts_with(original.fixed_bytes) }
 
+  // What was spent in the original is spent in the practice level.
+  claim if succeeds {
+    game.stays_spent(original.level.opening.statuses, result.opening.statuses)
+  }
+
+  // So is each one-time object that the route touched, unless it needs a pickup.
+  claim if succeeds {
+    spends(taken.touches, tick, original.level, result.opening.statuses)
+  }
+
   run = play(original.level, taken, tick)
   opening = run.game.snapshot(start)
   player_box = player.place(start.position, original.level, opening.statuses)
   Practice { file: original.with_opening(opening), opening, player_box, run }
 }
 
+spec fn spends(touches: [Touch], last_tick: Int, played: Level, statuses: [Status]) -> Bool {
+  every touch in touches {
+    if touch.tick <= last_tick and is_spent_by_any_touch(played, touch) {
+      statuses.get(touch.object) is some(:spent)
+    }
+  }
+}
+
+spec fn is_spent_by_any_touch(played: Level, touch: Touch) -> Bool {
+  played.objects.get(touch.object) is some(object)
+    and object.kind is :pickup(_)
+      | :trigger(Sensor { is_once: true, needs: none, .. })
+      | :switch(Sensor { is_once: true, needs: none, .. })
+}
+
 fn play(played: Level, taken: Route, last_tick: Tick) -> Run {
+  claim result.game.now == last_tick
+  claim game.stays_spent(played.opening.statuses, result.game.statuses)
+  claim spends(taken.touches, last_tick, played, result.game.statuses)
+
   var run = Run { game: Game(played), ineffective: [], left_out: 0 }
-  for touch in taken.touches {
+  for at, touch in taken.touches {
+    invariant run.game.objects == played.objects
+    invariant spends(taken.touches[..at], last_tick, played, run.game.statuses)
+
     if touch.tick > last_tick {
       run.left_out += 1
       continue
