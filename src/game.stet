@@ -22,11 +22,23 @@ pub type Game {
   pub readonly causes: List<Cause?>,  // What last changed each status.
 
   // Each pending event's tick and delay, and what started it, or none if the level began with it.
-  // They're all after `now`.
   events: SortedMap<(Int, Id), Cause?>,
 }
   claim @events.is_valid()
+  claim every entry in @events.entries() { entry.key.0 >= @now }
   claim every method { stays_spent(old @statuses, @statuses) }
+  claim every method { keeps_events(old self, self) }
+
+// No event is lost or moved before its tick comes, and time doesn't go back.
+pub spec fn keeps_events(was: Game, now: Game) -> Bool {
+  was.now <= now.now and every entry in was.events.entries() {
+    if entry.key.0 > now.now { now.has_event(entry.key.0, entry.key.1) }
+  }
+}
+
+pub spec fn Game.has_event(self, tick: Int, delay: Id) -> Bool {
+  any entry in @events.entries() { entry.key.0 == tick and entry.key.1 == delay }
+}
 
 pub spec fn stays_spent(was: [Status], now: [Status]) -> Bool {
   now.size == was.size and every id in 0..was.size {
@@ -34,9 +46,14 @@ pub spec fn stays_spent(was: [Status], now: [Status]) -> Bool {
   }
 }
 
+pub spec fn has_pending(opening: Opening, ticks_left: Int, delay: Id) -> Bool {
+  any event in opening.pending { event.ticks_left == ticks_left and event.delay == delay }
+}
+
 pub fn Game.new(played: Level) -> Game {
   claim result.now == 0 and result.statuses == played.opening.statuses
   claim result.objects == played.objects
+  claim every event in played.opening.pending { result.has_event(event.ticks_left, event.delay) }
 
   var events = SortedMap<(Int, Id), Cause?>.new()
   for event in played.opening.pending { _ = events.put((event.ticks_left, event.delay), none) }
@@ -91,6 +108,14 @@ pub fn Game.touch(edit self, id: Id, line: Size) -> NoEffect? {
 
 // Returns the opening of a level that begins at this moment.
 pub fn Game.snapshot(self, start: Start) -> Opening {
+  claim result.start == start and result.statuses == @statuses
+
+  // It has just the game's events, each with exactly the ticks that it has left.
+  claim every event in result.pending { @has_event(@now + event.ticks_left, event.delay) }
+  claim every tick: Int, delay: Id {
+    if @has_event(tick, delay) { has_pending(result, tick - @now, delay) }
+  }
+
   pending =
     @events.keys().map(((due, delay)) => Pending { ticks_left: Positive(due - @now), delay })
   Opening { start, statuses: @statuses, pending }
@@ -114,9 +139,18 @@ fn Game.fire(edit self, first: Id, line: Size?) {
 
 // Returns true if the link's target now has to fire.
 fn Game.signal(edit self, link: Link, cause: Cause) -> Bool {
+  require link.target < @objects.size
+
   // A counter that's spent doesn't fire again, and one that does fire is spent.
   claim if (old @statuses)[link.target] is :spent { not result and identical(self, old self) }
   claim if result { @statuses[link.target] is :spent }
+
+  // A delay that's fired will go off exactly its own number of ticks from now.
+  claim if link.action is :fire
+      and @objects[link.target].kind is :delay(ticks)
+      and @statuses[link.target] is not :spent {
+    @has_event(@now + ticks, link.target)
+  }
 
   id = link.target
   status = @statuses[id]

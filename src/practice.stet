@@ -29,6 +29,15 @@ pub fn make(original: LevelFile, taken: Route, tick: Tick, start: Start) -> Prac
     spends(taken.touches, tick, original.level, result.opening.statuses)
   }
 
+  // An event of the original's that isn't due yet is still pending, less the ticks that passed.
+  claim if succeeds {
+    every event in original.level.opening.pending {
+      if event.ticks_left > tick {
+        game.has_pending(result.opening, event.ticks_left - tick, event.delay)
+      }
+    }
+  }
+
   run = play(original.level, taken, tick)
   opening = run.game.snapshot(start)
   player_box = player.place(start.position, original.level, opening.statuses)
@@ -50,15 +59,23 @@ spec fn is_spent_by_any_touch(played: Level, touch: Touch) -> Bool {
       | :switch(Sensor { is_once: true, needs: none, .. })
 }
 
+spec fn keeps_pending(played: Level, current: Game) -> Bool {
+  every event in played.opening.pending {
+    if event.ticks_left > current.now { current.has_event(event.ticks_left, event.delay) }
+  }
+}
+
 fn play(played: Level, taken: Route, last_tick: Tick) -> Run {
   claim result.game.now == last_tick
   claim game.stays_spent(played.opening.statuses, result.game.statuses)
   claim spends(taken.touches, last_tick, played, result.game.statuses)
+  claim keeps_pending(played, result.game)
 
   var run = Run { game: Game(played), ineffective: [], left_out: 0 }
   for at, touch in taken.touches {
     invariant run.game.objects == played.objects
     invariant spends(taken.touches[..at], last_tick, played, run.game.statuses)
+    invariant keeps_pending(played, run.game)
 
     if touch.tick > last_tick {
       run.left_out += 1
