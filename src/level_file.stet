@@ -69,9 +69,48 @@ pub fn encode(whole: Level) -> List<u8> fails TooLarge {
 
 // Returns the file with another opening. All that comes before it is copied, and not encoded anew.
 pub fn LevelFile.with_opening(self, opening: Opening) -> List<u8> {
-  claim result.starts_with(@fixed_bytes)
+  claim is_file_of(result, @fixed_bytes, opening)
 
   finish(@fixed_bytes, opening)
+}
+
+// ## The bytes of an opening
+// `finish` claims to write these, and `read_opening` to get the same opening back from them.
+
+// Whether the file is these bytes, this opening, and then four more bytes for the checksum.
+pub spec fn is_file_of(file: [u8], fixed_bytes: [u8], opening: Opening) -> Bool {
+  file.size >= 4 and file[..file.size - 4] == fixed_bytes + opening_bytes(opening)
+}
+
+spec fn opening_bytes(opening: Opening) -> List<u8> {
+  start_bytes(opening.start)
+    + opening.statuses.flat_map(status_bytes)
+    + opening.pending.flat_map(pending_bytes)
+}
+
+spec fn start_bytes(start: Start) -> List<u8> {
+  point_bytes(start.position) + [u8.wrap(start.facing), u8.wrap(start.facing >> 8)]
+}
+
+spec fn point_bytes(point: Point) -> List<u8> {
+  u32_bytes(u32.wrap(point.x)) + u32_bytes(u32.wrap(point.y)) + u32_bytes(u32.wrap(point.z))
+}
+
+spec fn status_bytes(status: Status) -> List<u8> {
+  match status {
+    :idle => [0]
+    :on => [1]
+    :counted(count) => [2] + u32_bytes(count)
+    :spent => [3]
+  }
+}
+
+spec fn pending_bytes(event: Pending) -> List<u8> {
+  u32_bytes(event.ticks_left) + u32_bytes(event.delay)
+}
+
+spec fn u32_bytes(n: u32) -> List<u8> {
+  [u8.wrap(n), u8.wrap(n >> 8), u8.wrap(n >> 16), u8.wrap(n >> 24)]
 }
 
 // ## Reading
@@ -156,27 +195,102 @@ fn read_area(edit input: Cursor) -> Area {
 }
 
 fn read_point(edit input: Cursor) -> Point {
+  claim every point: Point {
+    if (old input.rest).starts_with(point_bytes(point)) {
+      succeeds and result == point and old input.rest == point_bytes(point) + input.rest
+    }
+  }
+
   x = i32.wrap(input.le32())
   y = i32.wrap(input.le32())
   Point { x, y, z: i32.wrap(input.le32()) }
 }
 
 fn read_opening(section: [u8], object_count: Size) -> Opening {
-  var input = cursor.new(section)
-  position = read_point(edit input)
-  facing = Degrees.of(input.le16()) else fail Unreadable.malformed("start")
-
-  var statuses = List<Status>(), pending = List<Pending>()
-  for _ in 0..object_count { statuses.push(read_status(edit input)) }
-  while not input.is_at_end() {
-    ticks_left = Positive.of(input.le32()) else fail Unreadable.malformed("pending event")
-    pending.push(Pending { ticks_left, delay: input.le32() })
+  claim every opening: Opening {
+    if section == opening_bytes(opening) and object_count == opening.statuses.size {
+      succeeds and result == opening
+    }
   }
 
-  Opening { start: Start { position, facing }, statuses, pending }
+  var input = cursor.new(section)
+  start = read_start(edit input)
+  statuses = read_statuses(edit input, object_count)
+  Opening { start, statuses, pending: read_all_pending(input.rest) }
+}
+
+fn read_start(edit input: Cursor) -> Start {
+  claim every start: Start {
+    if (old input.rest).starts_with(start_bytes(start)) {
+      succeeds and result == start and old input.rest == start_bytes(start) + input.rest
+    }
+  }
+
+  position = read_point(edit input)
+  Start { position, facing: Degrees.of(input.le16()) else fail Unreadable.malformed("start") }
+}
+
+fn read_statuses(edit input: Cursor, count: Size) -> List<Status> {
+  claim every statuses: List<Status> {
+    if count == statuses.size and (old input.rest).starts_with(statuses.flat_map(status_bytes)) {
+      succeeds
+        and result == statuses
+        and old input.rest == statuses.flat_map(status_bytes) + input.rest
+    }
+  }
+
+  var found = List<Status>()
+  for i in 0..count {
+    invariant every statuses: List<Status> {
+      if count == statuses.size and (old input.rest).starts_with(statuses.flat_map(status_bytes)) {
+        found == statuses[..i]
+          and old input.rest == statuses[..i].flat_map(status_bytes) + input.rest
+      }
+    }
+
+    found.push(read_status(edit input))
+  }
+
+  found
+}
+
+fn read_all_pending(bytes: [u8]) -> List<Pending> {
+  claim every pending: List<Pending> {
+    if bytes == pending.flat_map(pending_bytes) { succeeds and result == pending }
+  }
+
+  var input = cursor.new(bytes), found = List<Pending>()
+  while not input.is_at_end() {
+    invariant every pending: List<Pending> {
+      if bytes == pending.flat_map(pending_bytes) {
+        pending.starts_with(found) and input.rest == pending[found.size..].flat_map(pending_bytes)
+      }
+    }
+
+    found.push(read_pending(edit input))
+  }
+
+  found
+}
+
+fn read_pending(edit input: Cursor) -> Pending {
+  claim every event: Pending {
+    if (old input.rest).starts_with(pending_bytes(event)) {
+      succeeds and result == event and old input.rest == pending_bytes(event) + input.rest
+    }
+  }
+
+  ticks_left = Positive.of(input.le32()) else fail Unreadable.malformed("pending event")
+  Pending { ticks_left, delay: input.le32() }
 }
 
 fn read_status(edit input: Cursor) -> Status {
+  claim every status: Status {
+    if (old input.rest).starts_with(status_bytes(status)) {
+      succeeds and result == status and old input.rest == status_bytes(status) + input.rest
+    }
+  }
+
   match input.u8() {
     0 => :idle
     1 => :on
@@ -189,17 +303,42 @@ fn read_status(edit input: Cursor) -> Status {
 // ## Writing
 
 fn finish(fixed_bytes: [u8], opening: Opening) -> List<u8> {
+  claim is_file_of(result, fixed_bytes, opening)
+
   var out = copy fixed_bytes
+  put_opening(edit out, opening)
+  out.put_le32(crc.crc32(0, out))
+  out
+}
+
+fn put_opening(edit out: List<u8>, opening: Opening) {
+  claim out == old out + opening_bytes(opening)
+
   put_point(edit out, opening.start.position)
   out.put_le16(opening.start.facing)
-  for status in opening.statuses { put_status(edit out, status) }
-  for event in opening.pending {
+  put_statuses(edit out, opening.statuses)
+  put_all_pending(edit out, opening.pending)
+}
+
+fn put_statuses(edit out: List<u8>, statuses: [Status]) {
+  claim out == old out + statuses.flat_map(status_bytes)
+
+  for i, status in statuses {
+    invariant out == old out + statuses[..i].flat_map(status_bytes)
+
+    put_status(edit out, status)
+  }
+}
+
+fn put_all_pending(edit out: List<u8>, pending: [Pending]) {
+  claim out == old out + pending.flat_map(pending_bytes)
+
+  for i, event in pending {
+    invariant out == old out + pending[..i].flat_map(pending_bytes)
+
     out.put_le32(event.ticks_left)
     out.put_le32(event.delay)
   }
-
-  out.put_le32(crc.crc32(0, out))
-  out
 }
 
 fn put_section(edit out: List<u8>, section: [u8]) {
@@ -271,12 +410,16 @@ fn put_area(edit out: List<u8>, area: Area) {
 }
 
 fn put_point(edit out: List<u8>, point: Point) {
+  claim out == old out + point_bytes(point)
+
   out.put_le32(u32.wrap(point.x))
   out.put_le32(u32.wrap(point.y))
   out.put_le32(u32.wrap(point.z))
 }
 
 fn put_status(edit out: List<u8>, status: Status) {
+  claim out == old out + status_bytes(status)
+
   match status {
     :idle => out.push(0)
     :on => out.push(1)

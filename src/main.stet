@@ -74,6 +74,12 @@ fn make(level_path: Path, route_path: Path, options: MakeOptions) {
     }
   }
 
+  // It's what `practice.make` made, and never goes over the original.
+  claim before io.save(to, saved, _) {
+    any practice.make(_, _, _, _) returned made { saved == made.file }
+      and io.is_same_file(level_path, to) returned false
+  }
+
   out = options.out.path()
   refuse_to_overwrite(level_path, out)
   refuse_to_overwrite(route_path, out)

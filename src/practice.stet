@@ -17,7 +17,9 @@ pub data Practice { file: List<u8>, opening: Opening, player_box: Area, run: Run
 
 // The practice level begins after all that happens on `tick`.
 pub fn make(original: LevelFile, taken: Route, tick: Tick, start: Start) -> Practice {
-  claim if succeeds { result.file.starts_with(original.fixed_bytes) }
+  claim if succeeds {
+    level_file.is_file_of(result.file, original.fixed_bytes, result.opening)
+  }
 
   // What was spent in the original is spent in the practice level.
   claim if succeeds {
