@@ -8,6 +8,7 @@ import ./geometry { Point }
 import ./level { Degrees, Start }
 import ./level_file
 import ./listing
+import ./player
 import ./practice
 import ./route
 import ./source
@@ -105,6 +106,11 @@ fn build(source_path: Path, out: Path) {
   refuse_to_overwrite(source_path, out)
   text = read_text(source_path)
   parsed = source.parse(text) catch e { fail Failure.bad_input("{source_path}: {e}") }
+  position = parsed.opening.start.position
+  _ = player.place(position, parsed, parsed.opening.statuses) catch e {
+    fail Failure.start_refused("{source_path}: can't start at {position}: {e}")
+  }
+
   file = level_file.encode(parsed) catch _ {
     fail Failure.bad_input("{source_path}: the level is too large for its format")
   }

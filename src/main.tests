@@ -43,6 +43,17 @@ test "build says what's wrong, and writes nothing" with scenarios {
   })
 }
 
+test "build refuses a start inside a wall too" with scenarios {
+  with_tool(() => {
+    write_file("rock", "solid\nstart 0,0,0 facing 0\n")
+    expect run_command("build rock -o out") == failed(
+      1,
+      "rock: can't start at 0,0,0: the player's box, from -16,-16,0 to 16,16,56, would be inside a wall",
+    )
+    expect read_file_bytes("out") is none
+  })
+}
+
 test "whatever fails, build writes a whole level or nothing" with scenarios {
   with_tool(() => check_all_or_nothing("build source -o out"))
 }
