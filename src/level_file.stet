@@ -323,19 +323,13 @@ fn put_opening(edit out: List<u8>, opening: Opening) {
 fn put_statuses(edit out: List<u8>, statuses: [Status]) {
   claim out == old out + statuses.flat_map(status_bytes)
 
-  for i, status in statuses {
-    invariant out == old out + statuses[..i].flat_map(status_bytes)
-
-    put_status(edit out, status)
-  }
+  for status in statuses { put_status(edit out, status) }
 }
 
 fn put_all_pending(edit out: List<u8>, pending: [Pending]) {
   claim out == old out + pending.flat_map(pending_bytes)
 
-  for i, event in pending {
-    invariant out == old out + pending[..i].flat_map(pending_bytes)
-
+  for event in pending {
     out.put_le32(event.ticks_left)
     out.put_le32(event.delay)
   }

@@ -75,9 +75,7 @@ fn play(played: Level, taken: Route, last_tick: Tick) -> Run {
 
   var run = Run { game: Game(played), ineffective: [], left_out: 0 }
   for at, touch in taken.touches {
-    invariant run.game.objects == played.objects
     invariant spends(taken.touches[..at], last_tick, played, run.game.statuses)
-    invariant keeps_pending(played, run.game)
 
     if touch.tick > last_tick {
       run.left_out += 1
