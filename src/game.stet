@@ -50,6 +50,14 @@ pub spec fn has_pending(opening: Opening, ticks_left: Int, delay: Id) -> Bool {
   any event in opening.pending { event.ticks_left == ticks_left and event.delay == delay }
 }
 
+// Whether the opening has the game's statuses and just its events, each with exactly the ticks that
+// it has left.
+pub spec fn Game.is_saved_in(self, opening: Opening) -> Bool {
+  opening.statuses == @statuses
+    and (every event in opening.pending { @has_event(@now + event.ticks_left, event.delay) })
+    and every entry in @events.entries() { has_pending(opening, entry.key.0 - @now, entry.key.1) }
+}
+
 pub fn Game.new(played: Level) -> Game {
   claim result.now == 0 and result.statuses == played.opening.statuses
   claim result.objects == played.objects
@@ -89,7 +97,9 @@ pub fn Game.touch(edit self, id: Id, line: Size) -> NoEffect? {
   // What's spent doesn't fire again, and a one-time object that does fire is spent.
   claim if (old @statuses)[id] is :spent { identical(self, old self) }
   claim if result is not :lacks(_) and @objects[id].kind.is_one_time() { @statuses[id] is :spent }
-  claim if result is :lacks(pickup) { @objects[id].kind.needs() == pickup }
+  claim if result is :lacks(pickup) {
+    @objects[id].kind.needs() == pickup and @statuses[pickup] is not :spent
+  }
 
   kind = @objects[id].kind
   if @statuses[id] is :spent { return :already_spent }
@@ -108,13 +118,7 @@ pub fn Game.touch(edit self, id: Id, line: Size) -> NoEffect? {
 
 // Returns the opening of a level that begins at this moment.
 pub fn Game.snapshot(self, start: Start) -> Opening {
-  claim result.start == start and result.statuses == @statuses
-
-  // It has just the game's events, each with exactly the ticks that it has left.
-  claim every event in result.pending { @has_event(@now + event.ticks_left, event.delay) }
-  claim every tick: Int, delay: Id {
-    if @has_event(tick, delay) { has_pending(result, tick - @now, delay) }
-  }
+  claim result.start == start and @is_saved_in(result)
 
   pending =
     @events.keys().map(((due, delay)) => Pending { ticks_left: Positive(due - @now), delay })

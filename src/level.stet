@@ -76,6 +76,9 @@ pub fn Kind.word(self) -> Str {
 
 // Whether an object of this kind can fire only once.
 pub fn Kind.is_one_time(self) -> Bool {
+  claim if self is :trigger(sensor) | :switch(sensor) { result == sensor.is_once }
+  claim if self is :pickup(_) { result }
+
   match self {
     :trigger(sensor) | :switch(sensor) => sensor.is_once
     :pickup(_) | :counter(_) => true

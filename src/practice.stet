@@ -21,6 +21,16 @@ pub fn make(original: LevelFile, taken: Route, tick: Tick, start: Start) -> Prac
     level_file.is_file_of(result.file, original.fixed_bytes, result.opening)
   }
 
+  claim if succeeds {
+    result.run.game.now == tick and result.run.game.is_saved_in(result.opening)
+  }
+
+  // The start is the one that was asked for, and is judged with the doors as they're saved.
+  claim if succeeds {
+    result.opening.start == start
+      and result.player_box == player.place(start.position, original.level, result.opening.statuses)
+  }
+
   // What was spent in the original is spent in the practice level.
   claim if succeeds {
     game.stays_spent(original.level.opening.statuses, result.opening.statuses)
