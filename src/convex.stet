@@ -3,7 +3,6 @@
 // A piece is kept as its corners, each with the three faces that meet there. A corner that lies
 // exactly on a cutting plane is cut off, as if the plane had moved a hair into the piece. So no
 // more than three faces ever meet, though several corners may be in the same place.
-import arrays
 import ./geometry { Area, Plane }
 
 // Normals have 16 bits and offsets have 32, so nothing that's worked out here needs more than 83.
@@ -72,7 +71,7 @@ fn Piece.cut(self, new_face: Face) -> Piece? {
 
 // Finds where three faces meet, by Cramer's rule.
 fn corner_of(faces: [Face], meeting: [Size; 3]) -> Corner {
-  [p, q, r] = arrays.map(meeting, at => faces[at])
+  (p, q, r) = (faces[meeting[0]], faces[meeting[1]], faces[meeting[2]])
   scale = p.normal.dot(q.normal.cross(r.normal))
   scaled = q.normal.cross(r.normal)
     .times(p.offset)
