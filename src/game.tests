@@ -48,6 +48,33 @@ test "a counter fires after its sender has finished, and a loop of counters ends
   expect game.statuses == [:idle, :spent, :on]
 }
 
+test "counters fire in the order that they were filled, and not in the level's order" {
+  counters = "counter a 1\n open d\ncounter b 1\n close d\ndoor d {box}"
+  (first, second, door) = each(("a", "b", Status.idle), ("b", "a", Status.on))
+  played = level_with("trigger t {box}\n fire {first}\n fire {second}\n{counters}")
+  var game = Game(played)
+  _ = game.touch(0, 1)
+  expect game.statuses == [:idle, :spent, :spent, door]
+}
+
+test "a counter that's filled by a counter fires after those that were already waiting" {
+  counters = "counter a 1\n fire c\ncounter b 1\n close d\ncounter c 1\n open d\ndoor d {box}"
+  played = level_with("trigger t {box}\n fire a\n fire b\n{counters}")
+  var game = Game(played)
+  _ = game.touch(0, 1)
+  expect game.statuses == [:idle, :spent, :spent, :spent, :on]
+}
+
+test "delays that are due together go off in the level's order, each with its whole course" {
+  delays = "delay a 5\n fire c\ndelay b 5\n close d\ncounter c 1\n open d\ndoor d {box}"
+  played = level_with("trigger t {box}\n fire b\n fire a\n{delays}")
+  var game = Game(played)
+  _ = game.touch(0, 1)
+  game.wait_until(5)
+  expect game.statuses == [:idle, :idle, :idle, :spent, :idle]
+  expect game.causes[4] == Cause { tick: 5, sender: 2, line: 1 }
+}
+
 test "the longest delay can start on the last tick" {
   played = level_with("trigger s {box}\n fire t\ndelay t 4294967295")
   var game = Game(played)
@@ -107,9 +134,7 @@ fn Model.fire(edit self, ids: [Int]) {
   if not filled.is_empty() { @fire(filled) }
 }
 
-test "the game agrees with the model" (seed: u64) {
-  var rng = random.new(seed)
-  played = samples.random_level(edit rng)
+fn expect_as_model(edit rng: random.Rng, played: Level) {
   var game = Game(played)
   var model = Model {
     objects: played.objects,
@@ -130,5 +155,36 @@ test "the game agrees with the model" (seed: u64) {
 
     expect game.statuses == model.statuses
     expect game.pending() == model.countdowns.sorted()
+  }
+}
+
+test "the game agrees with the model" (seed: u64) {
+  var rng = random.new(seed)
+  played = samples.random_level(edit rng)
+  expect_as_model(edit rng, played)
+}
+
+// A trigger starts a race between counters and delays, which may also set off one another. Each two
+// of them share a door that one opens and the other closes, so the doors show who fired last.
+fn random_race(edit rng: random.Rng) -> Level {
+  racers = 4
+  var text = "trigger t {box}\n"
+  for _ in 0..racers { text.add("fire r{rng.below(racers)}\n") }
+  for racer in 0..racers {
+    text.add("{if rng.chance(0.7) { "counter" } else { "delay" }} r{racer} {rng.between(1, 2)}\n")
+    text.add("fire r{rng.below(racers)}\n")
+    for other in 0..racer { text.add("close d{other}-{racer}\n") }
+    for other in racer + 1..racers { text.add("open d{racer}-{other}\n") }
+    for other in 0..racer { text.add("door d{other}-{racer} {box}\n") }
+  }
+
+  level_with(text)
+}
+
+test "the game agrees with the model on who wins a race" (seed: u64) {
+  var rng = random.new(seed)
+  for _ in 0..5 {
+    played = random_race(edit rng)
+    expect_as_model(edit rng, played)
   }
 }
