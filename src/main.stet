@@ -103,6 +103,23 @@ fn make(level_path: Path, route_path: Path, options: MakeOptions) {
 }
 
 fn build(source_path: Path, out: Path) {
+  // What's saved is the source's level, and there's room at its start with its doors as they begin.
+  claim before io.save(_, saved, _) {
+    any io.read_text(from, _) returned text {
+      from == source_path and any source.parse(parsed_text) returned parsed {
+        parsed_text == text
+          and level_file.encode(parsed) returned saved
+          and player.place(
+            parsed.opening.start.position, parsed, parsed.opening.statuses,
+          ) returned _
+      }
+    }
+  }
+
+  claim before io.save(to, _, _) {
+    to == out and io.is_same_file(source_path, to) returned false
+  }
+
   refuse_to_overwrite(source_path, out)
   text = read_text(source_path)
   parsed = source.parse(text) catch e { fail Failure.bad_input("{source_path}: {e}") }

@@ -54,6 +54,21 @@ test "build refuses a start inside a wall too" with scenarios {
   })
 }
 
+test "build judges the start by the doors as the level begins" with scenarios {
+  with_tool(() => {
+    doorway = "empty\nstart 0,0,0 facing 0\ndoor far 90,0,0 99,9,9\ndoor gate 0,0,0 9,9,9\n"
+    write_file("closed", doorway + each("", "state far open"))
+    expect run_command("build closed -o out") == failed(
+      1,
+      "closed: can't start at 0,0,0: the player's box, from -16,-16,0 to 16,16,56, would be inside the closed door gate",
+    )
+    expect read_file_bytes("out") is none
+
+    write_file("open", doorway + "state gate open")
+    expect run_command("build open -o out") == CommandResult {}
+  })
+}
+
 test "whatever fails, build writes a whole level or nothing" with scenarios {
   with_tool(() => check_all_or_nothing("build source -o out"))
 }
