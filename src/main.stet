@@ -5,12 +5,12 @@ import system
 import ./explain
 import ./game { Tick }
 import ./geometry { Point }
-import ./level { Degrees, Start }
-import ./level_file
+import ./level { Degrees, Object, Start }
+import ./level_file { LevelFile }
 import ./listing
 import ./player
 import ./practice
-import ./route
+import ./route { Route }
 import ./source
 
 // Rewrites a level to begin partway through a route. FORMAT.md describes the files.
@@ -47,6 +47,13 @@ type Failure = start_refused(Text) | bad_input(Text) | write_failed(Text)
 claim never uses files except [files.read, io.save]
 
 fn main() -> u8 {
+  // `make` gets its files and options from the command line.
+  claim before make(level_path, route_path, options) {
+    any cli.read<Command> returned :make(level_name, route_name, given) {
+      level_path == level_name.path() and route_path == route_name.path() and options == given
+    }
+  }
+
   command = cli.read<Command>("practice") catch e { return cli.report(e) }
   run(command) catch failure {
     return match failure {
@@ -75,10 +82,30 @@ fn make(level_path: Path, route_path: Path, options: MakeOptions) {
     }
   }
 
-  // It's what `practice.make` made, and never goes over the original.
+  // It's what `practice.make` made, goes where it was asked for, and never goes over an input.
   claim before io.save(to, saved, _) {
     any practice.make(_, _, _, _) returned made { saved == made.file }
+      and to == options.out.path()
       and io.is_same_file(level_path, to) returned false
+      and io.is_same_file(route_path, to) returned false
+  }
+
+  // What's played is the route that was read, on the level that was read, as the options ask.
+  claim before practice.make(original, taken, tick, start) {
+    is_level_in(level_path, original)
+      and is_route_in(route_path, original.level.objects, taken)
+      and tick == (options.tick else taken.end())
+      and start.position == options.start
+      and start.facing == (options.facing else original.level.opening.start.facing)
+  }
+
+  // The start is only refused by `practice.make`. Success means that the level was saved and
+  // explained.
+  claim if fails :start_refused(_) { practice.make failed _ }
+  claim if succeeds {
+    io.save returned _ and any practice.make(original, _, _, _) returned made {
+      io.printed() == explain.text(original.level, made)
+    }
   }
 
   out = options.out.path()
@@ -100,6 +127,16 @@ fn make(level_path: Path, route_path: Path, options: MakeOptions) {
 
   save(out, made.file)
   print(explain.text(original.level, made))
+}
+
+spec fn is_level_in(path: Path, original: LevelFile) -> Bool {
+  any io.read(from, _) returned file { from == path and level_file.decode(file) returned original }
+}
+
+spec fn is_route_in(path: Path, objects: [Object], taken: Route) -> Bool {
+  any io.read_text(from, _) returned text {
+    from == path and route.parse(text, objects) returned taken
+  }
 }
 
 fn build(source_path: Path, out: Path) {
