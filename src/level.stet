@@ -42,6 +42,60 @@ pub type Level {
   pub readonly objects: List<Object>,
   pub readonly opening: Opening,
 }
+  claim is_wired(@objects)
+  claim are_possible(@objects, @opening.statuses)
+  claim are_events_of(@objects, @opening.pending)
+
+// Each link leads to an object that answers to it, and only a pickup is ever needed.
+pub spec fn is_wired(objects: [Object]) -> Bool {
+  every object in objects { is_wired_in(object, objects) }
+}
+
+pub spec fn is_wired_in(object: Object, objects: [Object]) -> Bool {
+  (every link in object.links { is_link_in(link, objects) })
+    and if object.kind is :trigger(sensor) | :switch(sensor) and sensor.needs is some(id) {
+      id < objects.size and objects[id].kind is :pickup(_)
+    }
+}
+
+pub spec fn is_link_in(link: Link, objects: [Object]) -> Bool {
+  link.target < objects.size
+    and if link.action is :fire {
+      objects[link.target].kind is :counter(_) | :delay(_)
+    } else {
+      objects[link.target].kind is :door(_)
+    }
+}
+
+// Each object has a status that its kind can have.
+pub spec fn are_possible(objects: [Object], statuses: [Status]) -> Bool {
+  statuses.size == objects.size
+    and every id, object in objects { is_possible(object.kind, statuses[id]) }
+}
+
+pub spec fn is_possible(kind: Kind, status: Status) -> Bool {
+  status is :idle or match kind {
+    :trigger(sensor) => sensor.is_once and status is :spent
+    :switch(sensor) => if sensor.is_once { status is :spent } else { status is :on }
+    :pickup(_) => status is :spent
+    :door(_) => status is :on
+    :counter(goal) => status is :spent or (status is :counted(count) and count < goal)
+    :delay(_) => false
+  }
+}
+
+// The events belong to delays, and are sorted by their ticks and then their delays, with no
+// repeats.
+pub spec fn are_events_of(objects: [Object], pending: [Pending]) -> Bool {
+  (every event in pending { is_delay(objects, event.delay) }) and every at in 1..pending.size {
+    (pending[at - 1].ticks_left, pending[at - 1].delay)
+      < (pending[at].ticks_left, pending[at].delay)
+  }
+}
+
+pub spec fn is_delay(objects: [Object], id: Int) -> Bool {
+  objects.get(id) is some(object) and object.kind is :delay(_)
+}
 
 pub table Problem  | message: Str {
   name_reused      | "has the same name as an earlier object"
@@ -132,6 +186,10 @@ pub fn Level.new(take tree: Tree, take objects: List<Object>, take opening: Open
 }
 
 fn problem_with(object: Object, status: Status, objects: [Object]) -> Problem? {
+  claim if result is none {
+    is_wired_in(object, objects) and is_possible(object.kind, status)
+  }
+
   if object.kind is :door(_) and not object.links.is_empty() { return :door_with_links }
   for link in object.links {
     target = objects.get(link.target) else return :bad_link
