@@ -2,6 +2,7 @@
 // stretches cost nothing.
 import sorted { SortedMap }
 import ./level { Id, Level, Link, Object, Opening, Pending, Positive, Start, Status }
+import ./rules { Event, World }
 
 pub type Tick = u32
 
@@ -23,11 +24,26 @@ pub type Game {
 
   // Each pending event's tick and delay, and what started it, or none if the level began with it.
   events: SortedMap<(Int, Id), Cause?>,
+
+  // How things stand by the plain rules, which each method plays too, for the proofs alone.
+  pub readonly world: ProofOnly<World>,
 }
+  claim level.is_wired(@objects) and level.are_possible(@objects, @statuses)
   claim @events.is_valid()
+  claim every entry in @events.entries() { level.is_delay(@objects, entry.key.1) }
   claim every entry in @events.entries() { entry.key.0 >= @now }
   claim every method { stays_spent(old @statuses, @statuses) }
   claim every method { keeps_events(old self, self) }
+
+// Whether the game has the time, the statuses and the events that the plain rules have come to.
+pub spec fn Game.is_in_step(self) -> Bool {
+  @world.now == @now
+    and @world.statuses == @statuses
+    and (every event in @world.events { @has_event(event.tick, event.delay) })
+    and every entry in @events.entries() {
+      @world.events.has(Event { tick: entry.key.0, delay: entry.key.1 })
+    }
+}
 
 // No event is lost or moved before its tick comes, and time doesn't go back.
 pub spec fn keeps_events(was: Game, now: Game) -> Bool {
@@ -36,7 +52,7 @@ pub spec fn keeps_events(was: Game, now: Game) -> Bool {
   }
 }
 
-pub spec fn Game.has_event(self, tick: Int, delay: Id) -> Bool {
+pub spec fn Game.has_event(self, tick: Int, delay: Int) -> Bool {
   any entry in @events.entries() { entry.key.0 == tick and entry.key.1 == delay }
 }
 
@@ -46,7 +62,7 @@ pub spec fn stays_spent(was: [Status], now: [Status]) -> Bool {
   }
 }
 
-pub spec fn has_pending(opening: Opening, ticks_left: Int, delay: Id) -> Bool {
+pub spec fn has_pending(opening: Opening, ticks_left: Int, delay: Int) -> Bool {
   any event in opening.pending { event.ticks_left == ticks_left and event.delay == delay }
 }
 
@@ -61,6 +77,7 @@ pub spec fn Game.is_saved_in(self, opening: Opening) -> Bool {
 pub fn Game.new(played: Level) -> Game {
   claim result.now == 0 and result.statuses == played.opening.statuses
   claim result.objects == played.objects
+  claim result.is_in_step() and result.world == World.at(played.opening)
   claim every event in played.opening.pending { result.has_event(event.ticks_left, event.delay) }
 
   var events = SortedMap<(Int, Id), Cause?>.new()
@@ -71,28 +88,41 @@ pub fn Game.new(played: Level) -> Game {
     statuses: played.opening.statuses,
     causes: List<Cause?>.filled(played.objects.size, none),
     events,
+    world: proof_only(World.at(played.opening)),
   }
 }
 
 // Lets time pass, and sets off every event that's due, including those on `tick` itself.
 pub fn Game.wait_until(edit self, tick: Tick) {
   require tick >= @now
+  proved require @is_in_step()
   claim @now == tick and @objects == old @objects
+  claim @is_in_step() and @world == (old @world).wait_until(@objects, tick)
 
   while @events.first() is some(next) and next.key.0 <= tick {
+    invariant @is_in_step() and @now <= tick
+    invariant @world.wait_until(@objects, tick) == (old @world).wait_until(@objects, tick)
+
     event = @events.pop_first() else panic("there's a first event")
     (due, delay) = event.key
+    proof rules.skip_ahead(@world, @objects, 0, Event { tick: due, delay }, tick)
     @now = Tick(due)
+    @world = proof_only(World { ..@world, now: due }.use_up(delay))
     @fire(delay, if event.value is some(cause) { cause.line } else { none })
+    proof rules.skip_ahead(@world, @objects, 0, Event { tick: due, delay: delay + 1 }, tick)
   }
 
+  proof rules.skip_ahead(@world, @objects, 0, Event { tick, delay: @objects.size }, tick)
   @now = tick
+  @world = proof_only(World { ..@world, now: tick })
 }
 
 // The player touches an object, as this line of the route says. Returns none if that worked.
 pub fn Game.touch(edit self, id: Id, line: Size) -> NoEffect? {
   require @objects[id].kind.is_touchable()
+  proved require @is_in_step()
   claim @now == old @now and @objects == old @objects
+  claim @is_in_step() and @world == (old @world).touch(@objects, id)
 
   // What's spent doesn't fire again, and a one-time object that does fire is spent.
   claim if (old @statuses)[id] is :spent { identical(self, old self) }
@@ -112,6 +142,7 @@ pub fn Game.touch(edit self, id: Id, line: Size) -> NoEffect? {
     @set(id, flipped(@statuses[id]), cause)
   }
 
+  @world = proof_only(World { ..@world, statuses: @statuses })
   @fire(id, line)
   none
 }
@@ -132,10 +163,27 @@ pub fn Game.cause_of(self, event: Pending) -> Cause? {
 
 // This always ends, since only a counter passes a signal on at once, and each does so just once.
 fn Game.fire(edit self, first: Id, line: Size?) {
+  proved require @is_in_step()
+  claim @is_in_step() and @world == (old @world).fire(@objects, first)
+
+  // The only events that it adds are for later ticks.
+  claim every event in @world.events { event.tick > @now or (old @world).events.has(event) }
+
   var firing = Deque<Id>()
   firing.push_back(first)
+  @world = proof_only(World { ..@world, waiting: [first] })
   while firing.pop_front() is some(sender) {
-    for link in @objects[sender].links {
+    invariant @is_in_step() and @world.waiting == firing.items()
+    invariant @world.settle(@objects) == (old @world).fire(@objects, first)
+    invariant every event in @world.events { event.tick > @now or (old @world).events.has(event) }
+
+    @world = proof_only(World { ..@world, waiting: @world.waiting[1..] })
+    spec before = @world
+    for at, link in @objects[sender].links {
+      invariant @is_in_step() and @world.waiting == firing.items()
+      invariant @world == before.send(@objects, @objects[sender].links[..at])
+      invariant every event in @world.events { event.tick > @now or (old @world).events.has(event) }
+
       if @signal(link, Cause { tick: @now, sender, line }) { firing.push_back(link.target) }
     }
   }
@@ -144,6 +192,10 @@ fn Game.fire(edit self, first: Id, line: Size?) {
 // Returns true if the link's target now has to fire.
 fn Game.signal(edit self, link: Link, cause: Cause) -> Bool {
   require link.target < @objects.size
+  proved require @is_in_step() and level.is_link_in(link, @objects)
+  claim @is_in_step() and @world == (old @world).signal(@objects, link)
+  claim @world.waiting
+    == if result { (old @world).waiting + [link.target] } else { (old @world).waiting }
 
   // A counter that's spent doesn't fire again, and one that does fire is spent.
   claim if (old @statuses)[link.target] is :spent { not result and identical(self, old self) }
@@ -156,6 +208,7 @@ fn Game.signal(edit self, link: Link, cause: Cause) -> Bool {
     @has_event(@now + ticks, link.target)
   }
 
+  @world = proof_only(@world.signal(@objects, link))
   id = link.target
   status = @statuses[id]
   if status is :spent { return false }
@@ -182,6 +235,7 @@ fn Game.signal(edit self, link: Link, cause: Cause) -> Bool {
 // A signal that changes nothing, such as one that opens an open door, doesn't become the cause.
 fn Game.set(edit self, id: Id, status: Status, cause: Cause) {
   proved require @statuses.get(id) is some(current) and current is not :spent
+  proved require level.is_possible(@objects[id].kind, status)
 
   if @statuses[id] == status { return }
   @statuses[id] = status

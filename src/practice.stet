@@ -5,6 +5,7 @@ import ./level { Level, Opening, Sensor, Start, Status }
 import ./level_file { LevelFile }
 import ./player
 import ./route { Route, Touch }
+import ./rules
 
 // What playing a route came to.
 pub data Run {
@@ -23,6 +24,11 @@ pub fn make(original: LevelFile, taken: Route, tick: Tick, start: Start) -> Prac
 
   claim if succeeds {
     result.run.game.now == tick and result.run.game.is_saved_in(result.opening)
+  }
+
+  // The statuses and events are just those that the game's rules give for this route and tick.
+  claim if succeeds {
+    rules.outcome(original.level, taken.touches, tick).is_saved_in(result.opening)
   }
 
   // The start is the one that was asked for, and is judged with the doors as they're saved.
@@ -79,12 +85,16 @@ spec fn keeps_pending(played: Level, current: Game) -> Bool {
 
 fn play(played: Level, taken: Route, last_tick: Tick) -> Run {
   claim result.game.now == last_tick
+  claim result.game.is_in_step()
+    and result.game.world == rules.outcome(played, taken.touches, last_tick)
   claim game.stays_spent(played.opening.statuses, result.game.statuses)
   claim spends(taken.touches, last_tick, played, result.game.statuses)
   claim keeps_pending(played, result.game)
 
   var run = Run { game: Game(played), ineffective: [], left_out: 0 }
   for at, touch in taken.touches {
+    invariant run.game.is_in_step() and run.game.objects == played.objects
+    invariant run.game.world == rules.after_touches(played, taken.touches[..at], last_tick)
     invariant spends(taken.touches[..at], last_tick, played, run.game.statuses)
 
     if touch.tick > last_tick {
