@@ -1,6 +1,7 @@
 // Plays a level's objects by the rules in FORMAT.md. It jumps from one event to the next, so quiet
 // stretches cost nothing.
 import sorted { SortedMap }
+import ./history
 import ./level { Id, Level, Link, Object, Opening, Pending, Positive, Start, Status }
 import ./rules { Event, World }
 
@@ -27,11 +28,13 @@ pub type Game {
 
   // How things stand by the plain rules, which each method plays too, for the proofs alone.
   pub readonly world: ProofOnly<World>,
+  pub readonly began: ProofOnly<Opening>,
 }
   claim level.is_wired(@objects) and level.are_possible(@objects, @statuses)
   claim @events.is_valid()
   claim every entry in @events.entries() { level.is_delay(@objects, entry.key.1) }
   claim every entry in @events.entries() { entry.key.0 >= @now }
+  claim history.accounts_for_events(@objects, @began, @world)
   claim every method { stays_spent(old @statuses, @statuses) }
   claim every method { keeps_events(old self, self) }
 
@@ -78,6 +81,7 @@ pub fn Game.new(played: Level) -> Game {
   claim result.now == 0 and result.statuses == played.opening.statuses
   claim result.objects == played.objects
   claim result.is_in_step() and result.world == World.at(played.opening)
+  claim result.began == played.opening
   claim every event in played.opening.pending { result.has_event(event.ticks_left, event.delay) }
 
   var events = SortedMap<(Int, Id), Cause?>.new()
@@ -89,6 +93,7 @@ pub fn Game.new(played: Level) -> Game {
     causes: List<Cause?>.filled(played.objects.size, none),
     events,
     world: proof_only(World.at(played.opening)),
+    began: proof_only(played.opening),
   }
 }
 
@@ -98,6 +103,7 @@ pub fn Game.wait_until(edit self, tick: Tick) {
   proved require @is_in_step()
   claim @now == tick and @objects == old @objects
   claim @is_in_step() and @world == (old @world).wait_until(@objects, tick)
+  claim every event in @world.events { event.tick > tick }
 
   while @events.first() is some(next) and next.key.0 <= tick {
     invariant @is_in_step() and @now <= tick

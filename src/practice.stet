@@ -1,11 +1,12 @@
 // Makes a practice level: plays a route up to a tick, and saves how things then stand.
 import ./game { Game, NoEffect, Tick }
 import ./geometry { Area }
+import ./history
 import ./level { Level, Opening, Sensor, Start, Status }
 import ./level_file { LevelFile }
 import ./player
 import ./route { Route, Touch }
-import ./rules
+import ./rules { Event }
 
 // What playing a route came to.
 pub data Run {
@@ -26,9 +27,20 @@ pub fn make(original: LevelFile, taken: Route, tick: Tick, start: Start) -> Prac
     result.run.game.now == tick and result.run.game.is_saved_in(result.opening)
   }
 
+  spec outcome = rules.outcome(original.level, taken.touches, tick)
+
   // The statuses and events are just those that the game's rules give for this route and tick.
+  claim if succeeds { outcome.is_saved_in(result.opening) }
+
+  // An event that the level had, or that a signal started, has gone off once, on its own tick, if
+  // that has come. Otherwise it's pending, with the ticks that it has left. There are no others.
   claim if succeeds {
-    rules.outcome(original.level, taken.touches, tick).is_saved_in(result.opening)
+    every event: Event {
+      is_real = history.was_started(event, original.level.objects, original.level.opening, outcome)
+      outcome.gone_off.count_of(event) == Int(is_real and event.tick <= tick)
+        and game.has_pending(result.opening, event.tick - tick, event.delay)
+          == (is_real and event.tick > tick)
+    }
   }
 
   // The start is the one that was asked for, and is judged with the doors as they're saved.
@@ -85,6 +97,8 @@ spec fn keeps_pending(played: Level, current: Game) -> Bool {
 
 fn play(played: Level, taken: Route, last_tick: Tick) -> Run {
   claim result.game.now == last_tick
+  claim result.game.objects == played.objects and result.game.began == played.opening
+  claim every event in result.game.world.events { event.tick > last_tick }
   claim result.game.is_in_step()
     and result.game.world == rules.outcome(played, taken.touches, last_tick)
   claim game.stays_spent(played.opening.statuses, result.game.statuses)

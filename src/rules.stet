@@ -8,10 +8,16 @@ pub spec data World {
   statuses: List<Status>,
   events: List<Event>,     // In no order. One that's here twice is still one event.
   waiting: List<Id> = [],  // The objects that are about to fire, in order.
+
+  // What has happened so far. No rule reads these, but the claims in history.stet do.
+  signals: List<Signal> = [],  // Those that reached an object that wasn't spent.
+  gone_off: List<Event> = [],  // Each has the tick on which its delay really fired.
 }
 
 // A delay goes off on a tick.
 pub spec data Event { tick: Int, delay: Int }
+
+pub spec data Signal { tick: Int, target: Int }
 
 pub spec fn World.at(opening: Opening) -> World {
   events = opening.pending.map(event => Event { tick: event.ticks_left, delay: event.delay })
@@ -43,17 +49,18 @@ spec fn World.with_status(self, id: Int, status: Status) -> World {
 pub spec fn World.signal(self, objects: [Object], link: Link) -> World {
   id = link.target
   if id >= objects.size or id >= @statuses.size or @statuses[id] is :spent { return self }
+  noted = World { ..self, signals: @signals + [Signal { tick: @now, target: id }] }
   match objects[id].kind {
     :door(_) => {
       opens = link.action is :open or (link.action is :toggle and @statuses[id] is not :on)
-      @with_status(id, if opens { :on } else { :idle })
+      noted.with_status(id, if opens { :on } else { :idle })
     }
     :counter(goal) => {
       count = if @statuses[id] is :counted(so_far) { so_far + 1 } else { 1 }
-      if count < goal { return @with_status(id, :counted(u32(count))) }
-      World { ..@with_status(id, :spent), waiting: @waiting + [id] }
+      if count < goal { return noted.with_status(id, :counted(u32(count))) }
+      World { ..noted.with_status(id, :spent), waiting: @waiting + [id] }
     }
-    :delay(ticks) => World { ..self, events: @events + [Event { tick: @now + ticks, delay: id }] }
+    :delay(ticks) => World { ..noted, events: @events + [Event { tick: @now + ticks, delay: id }] }
     :trigger(_) | :switch(_) | :pickup(_) => self
   }
 }
@@ -141,7 +148,8 @@ pub spec fn World.take_turns(self, objects: [Object], id: Int, last_tick: Int) -
 
 // Takes away the delay's event for this tick, as it goes off.
 pub spec fn World.use_up(self, delay: Id) -> World {
-  World { ..self, events: @events.filter(event => event != Event { tick: @now, delay }) }
+  due = Event { tick: @now, delay }
+  World { ..self, events: @events.filter(event => event != due), gone_off: @gone_off + [due] }
 }
 
 // Ticks and turns on which nothing is due can be skipped.
