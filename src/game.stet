@@ -35,6 +35,8 @@ pub type Game {
   claim every entry in @events.entries() { level.is_delay(@objects, entry.key.1) }
   claim every entry in @events.entries() { entry.key.0 >= @now }
   claim history.accounts_for_events(@objects, @began, @world)
+  claim history.accounts_for_targets(@objects, @began, @world)
+  claim every method except [touch, set] { keeps_touchables(old self, self, none) }
   claim every method { stays_spent(old @statuses, @statuses) }
   claim every method { keeps_events(old self, self) }
 
@@ -52,6 +54,15 @@ pub spec fn Game.is_in_step(self) -> Bool {
 pub spec fn keeps_events(was: Game, now: Game) -> Bool {
   was.now <= now.now and every entry in was.events.entries() {
     if entry.key.0 > now.now { now.has_event(entry.key.0, entry.key.1) }
+  }
+}
+
+// No trigger, switch or pickup changes, apart from one that's touched.
+pub spec fn keeps_touchables(was: Game, now: Game, touched: Id?) -> Bool {
+  every id, object in was.objects {
+    if object.kind is :trigger(_) | :switch(_) | :pickup(_) and touched != id {
+      now.statuses.get(id) == was.statuses.get(id)
+    }
   }
 }
 
@@ -129,6 +140,11 @@ pub fn Game.touch(edit self, id: Id, line: Size) -> NoEffect? {
   proved require @is_in_step()
   claim @now == old @now and @objects == old @objects
   claim @is_in_step() and @world == (old @world).touch(@objects, id)
+
+  claim keeps_touchables(old self, self, id)
+  claim if @objects[id].kind.needs() is some(pickup) and (old @statuses)[pickup] is not :spent {
+    identical(self, old self)
+  }
 
   // What's spent doesn't fire again, and a one-time object that does fire is spent.
   claim if (old @statuses)[id] is :spent { identical(self, old self) }

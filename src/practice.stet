@@ -2,7 +2,7 @@
 import ./game { Game, NoEffect, Tick }
 import ./geometry { Area }
 import ./history
-import ./level { Level, Opening, Sensor, Start, Status }
+import ./level { Level, Opening, Start }
 import ./level_file { LevelFile }
 import ./player
 import ./route { Route, Touch }
@@ -54,9 +54,20 @@ pub fn make(original: LevelFile, taken: Route, tick: Tick, start: Start) -> Prac
     game.stays_spent(original.level.opening.statuses, result.opening.statuses)
   }
 
-  // So is each one-time object that the route touched, unless it needs a pickup.
+  // So is each one-time object that the route touched, if the player had any pickup that it needs.
+  // The triggers, switches and pickups that weren't used in that way are as they were.
   claim if succeeds {
-    spends(taken.touches, tick, original.level, result.opening.statuses)
+    history.accounts_for_touches(original.level, taken.touches, tick, result.opening.statuses)
+  }
+
+  // So are the doors and counters that got no signal.
+  claim if succeeds {
+    every id, object in original.level.objects {
+      if object.kind is :door(_) | :counter(_) | :delay(_)
+          and not history.was_signaled(id, outcome) {
+        result.opening.statuses[id] == original.level.opening.statuses[id]
+      }
+    }
   }
 
   // An event of the original's that isn't due yet is still pending, less the ticks that passed.
@@ -74,21 +85,6 @@ pub fn make(original: LevelFile, taken: Route, tick: Tick, start: Start) -> Prac
   Practice { file: original.with_opening(opening), opening, player_box, run }
 }
 
-spec fn spends(touches: [Touch], last_tick: Int, played: Level, statuses: [Status]) -> Bool {
-  every touch in touches {
-    if touch.tick <= last_tick and is_spent_by_any_touch(played, touch) {
-      statuses.get(touch.object) is some(:spent)
-    }
-  }
-}
-
-spec fn is_spent_by_any_touch(played: Level, touch: Touch) -> Bool {
-  played.objects.get(touch.object) is some(object)
-    and object.kind is :pickup(_)
-      | :trigger(Sensor { is_once: true, needs: none, .. })
-      | :switch(Sensor { is_once: true, needs: none, .. })
-}
-
 spec fn keeps_pending(played: Level, current: Game) -> Bool {
   every event in played.opening.pending {
     if event.ticks_left > current.now { current.has_event(event.ticks_left, event.delay) }
@@ -102,14 +98,19 @@ fn play(played: Level, taken: Route, last_tick: Tick) -> Run {
   claim result.game.is_in_step()
     and result.game.world == rules.outcome(played, taken.touches, last_tick)
   claim game.stays_spent(played.opening.statuses, result.game.statuses)
-  claim spends(taken.touches, last_tick, played, result.game.statuses)
+  claim history.accounts_for_touches(played, taken.touches, last_tick, result.game.statuses)
   claim keeps_pending(played, result.game)
 
   var run = Run { game: Game(played), ineffective: [], left_out: 0 }
   for at, touch in taken.touches {
     invariant run.game.is_in_step() and run.game.objects == played.objects
     invariant run.game.world == rules.after_touches(played, taken.touches[..at], last_tick)
-    invariant spends(taken.touches[..at], last_tick, played, run.game.statuses)
+    invariant history.accounts_for_touches(
+      played,
+      taken.touches[..at],
+      last_tick,
+      run.game.statuses,
+    )
 
     if touch.tick > last_tick {
       run.left_out += 1
