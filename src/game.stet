@@ -172,6 +172,7 @@ pub fn Game.touch(edit self, id: Id, line: Size) -> NoEffect? {
 // Returns the opening of a level that begins at this moment.
 pub fn Game.snapshot(self, start: Start) -> Opening {
   claim result.start == start and @is_saved_in(result)
+  claim level.are_events_of(@objects, result.pending)
 
   pending =
     @events.keys().map(((due, delay)) => Pending { ticks_left: Positive(due - @now), delay })

@@ -43,6 +43,12 @@ pub fn make(original: LevelFile, taken: Route, tick: Tick, start: Start) -> Prac
     }
   }
 
+  // They're ones that this level can have, and in the order that its file needs.
+  claim if succeeds {
+    level.are_possible(original.level.objects, result.opening.statuses)
+      and level.are_events_of(original.level.objects, result.opening.pending)
+  }
+
   // The start is the one that was asked for, and is judged with the doors as they're saved.
   claim if succeeds {
     result.opening.start == start
