@@ -35,6 +35,22 @@ pub type Tree {
   pub readonly nodes: List<Node>,
   fronts: List<Size>,  // For each split, the position of the tree that's in front of it.
 }
+  claim @fronts.size == @nodes.size
+  claim every at, node in @nodes {
+    if node is :split(_) { @fronts[at] == end_of_tree(@nodes, at + 1) }
+  }
+
+// The position just after the whole tree that begins at `at`.
+spec fn end_of_tree(nodes: [Node], at: Int) -> Int {
+  decreases max(nodes.size - at, 0)
+  claim result > at
+
+  if nodes.get(at) is some(:split(_)) {
+    end_of_tree(nodes, end_of_tree(nodes, at + 1))
+  } else {
+    at + 1
+  }
+}
 
 pub fn is_below(low: Point, high: Point) -> Bool {
   low.x < high.x and low.y < high.y and low.z < high.z
@@ -47,9 +63,29 @@ pub fn Area.overlaps(self, other: Area) -> Bool {
 
 // Returns none unless the nodes are exactly one tree.
 pub fn Tree.of(take nodes: List<Node>) -> Tree? {
+  claim (result is not none) == (end_of_tree(nodes, 0) == nodes.size)
+  claim if result is some(tree) { tree.nodes == nodes }
+
   var fronts = List.filled(nodes.size, Size(0))
   var awaiting_front = List<Size>()
   for at, node in nodes {
+    // The tree that begins here ends where the last waiting split's back does, and so on upward.
+    invariant every split in awaiting_front { split < at and nodes[split] is :split(_) }
+    invariant every depth, start in awaiting_front + [at] {
+      end_of_tree(nodes, start)
+        == end_of_tree(nodes, if depth == 0 { 0 } else { awaiting_front[depth - 1] + 1 })
+    }
+
+    invariant every start in awaiting_front + [at] {
+      end_of_tree(nodes, start) <= end_of_tree(nodes, 0)
+    }
+
+    invariant every done in 0..at {
+      if nodes[done] is :split(_) and not awaiting_front.has(done) {
+        fronts[done] == end_of_tree(nodes, done + 1)
+      }
+    }
+
     if node is :split(_) {
       awaiting_front.push(at)
     } else if awaiting_front.pop() is some(split) {
