@@ -3,7 +3,9 @@
 // A piece is kept as its corners, each with the three faces that meet there. A corner that lies
 // exactly on a cutting plane is cut off, as if the plane had moved a hair into the piece. So no
 // more than three faces ever meet, though several corners may be in the same place.
-import ./geometry { Area, Plane }
+import ./geometry { Area, Plane, Spot }
+
+part proofs/corners, proofs/edges
 
 // Normals have 16 bits and offsets have 32, so nothing that's worked out here needs more than 83.
 data Vector { x: i128, y: i128, z: i128 }
@@ -17,8 +19,20 @@ data Corner { faces: [Size; 3], scaled: Vector, scale: i128 }
 
 // A convex solid that has some volume.
 pub type Piece { faces: List<Face>, corners: List<Corner> }
+  claim any spot: Spot { is_inside(spot, @faces) }
+  claim every corner in @corners { corner.is_corner_of(@faces) }
+  claim every edge: Edge { ends_of(edge, @corners) % 2 == 0 }
+
+spec fn is_inside(spot: Spot, faces: [Face]) -> Bool {
+  spot.scale > 0 and every face in faces { height(face, spot) > 0 }
+}
+
+// Whether the spot is inside the piece, and not on its surface.
+pub spec fn Piece.has(self, spot: Spot) -> Bool { is_inside(spot, @faces) }
 
 pub fn Piece.box(area: Area) -> Piece {
+  claim every spot: Spot { result.has(spot) == area.has(spot) }
+
   faces: List<Face> = [
     face(1, 0, 0, area.low.x),
     face(1, 0, 0, area.high.x).flipped(),
@@ -29,6 +43,25 @@ pub fn Piece.box(area: Area) -> Piece {
   ]
 
   corners = List.filled_by(8, i => corner_of(faces, [i % 2, 2 + i / 2 % 2, 4 + i / 4]))
+  prove is_inside(
+    Spot {
+      x: area.low.x + area.high.x,
+      y: area.low.y + area.high.y,
+      z: area.low.z + area.high.z,
+      scale: 2,
+    },
+    faces,
+  )
+  prove corners == [
+    corners[0],
+    corners[1],
+    corners[2],
+    corners[3],
+    corners[4],
+    corners[5],
+    corners[6],
+    corners[7],
+  ]
   Piece { faces, corners }
 }
 
@@ -47,37 +80,96 @@ fn Piece.cut(self, new_face: Face) -> Piece? {
   if @corners.all(corner => new_face.height_of(corner) >= 0) { return self }
 
   // An edge is a pair of faces. It crosses the plane if just one of its two corners is cut off.
-  var corners = List<Corner>(), crossing_edges = Set<(Size, Size)>()
-  for corner in @corners {
+  var corners = List<Corner>(), crossing_edges = Set<Edge>()
+  for at, corner in @corners {
+    invariant every kept in corners { @corners.has(kept) and height(new_face, kept.spot()) > 0 }
+    invariant every edge in crossing_edges {
+      any lost in @corners {
+        has_edge(lost.faces, edge) and height(new_face, lost.spot()) <= 0
+      }
+    }
+
+    invariant every edge: Edge {
+      (ends_of(edge, @corners[..at]) + ends_of(edge, corners) + Int(crossing_edges.has(edge))) % 2
+        == 0
+    }
+
+    invariant every edge: Edge {
+      (
+        ends_of(edge, @corners[..at]) + ends_of(edge, corners)
+          + new_ends_of(edge, crossing_edges.keys(), @faces.size)
+      ) % 2 == 0
+    }
+
     if new_face.height_of(corner) > 0 {
       corners.push(corner)
       continue
     }
 
     [a, b, c] = corner.faces
-    for edge in [(a, b), (a, c), (b, c)] {
-      if crossing_edges.has(edge) {
-        crossing_edges.swap_remove(edge)
-      } else {
-        crossing_edges.add(edge)
-      }
-    }
+    toggle(edit crossing_edges, (a, b))
+    toggle(edit crossing_edges, (a, c))
+    toggle(edit crossing_edges, (b, c))
   }
 
   faces = @faces + [new_face]
-  for (a, b) in crossing_edges { corners.push(corner_of(faces, [a, b, @faces.size])) }
+  prove every edge in crossing_edges { is_crossing(edge, @corners, new_face) } by {
+    prove ends_of(edge, corners) % 2 == 1
+    prove any kept in corners { has_edge(kept.faces, edge) }
+  }
+
+  spec kept = corners
+  for (a, b) in crossing_edges {
+    invariant every corner in corners { corner.is_corner_of(faces) }
+    invariant every edge: Edge {
+      ends_of(edge, corners)
+        == ends_of(edge, kept) + new_ends_of(
+          edge,
+          crossing_edges.keys()[..crossing_edges.size - _rest.size()],
+          @faces.size,
+        )
+    }
+
+    corner = corner_of(faces, [a, b, @faces.size])
+    proof crossing_is_corner(@faces, @corners, new_face, (a, b), corner)
+    corners.push(corner)
+  }
+
+  proof cut_leaves_volume(@faces, @corners, new_face)
   Piece { faces, corners }
+}
+
+fn toggle(edit edges: Set<Edge>, toggled: Edge) {
+  claim every edge: Edge {
+    edges.has(edge) == ((old edges).has(edge) != (edge == toggled))
+  }
+
+  claim every edge: Edge {
+    every new_face: Size {
+      (
+        new_ends_of(edge, edges.keys(), new_face) + new_ends_of(edge, (old edges).keys(), new_face)
+          + Int(has_edge([toggled.0, toggled.1, new_face], edge))
+      ) % 2 == 0
+    }
+  }
+
+  if edges.has(toggled) { edges.swap_remove(toggled) } else { edges.add(toggled) }
 }
 
 // Finds where three faces meet, by Cramer's rule.
 fn corner_of(faces: [Face], meeting: [Size; 3]) -> Corner {
+  claim result.faces == meeting and result.is_on_if_they_meet(faces)
+
   (p, q, r) = (faces[meeting[0]], faces[meeting[1]], faces[meeting[2]])
   scale = p.normal.dot(q.normal.cross(r.normal))
   scaled = q.normal.cross(r.normal)
     .times(p.offset)
     .plus(r.normal.cross(p.normal).times(q.offset))
     .plus(p.normal.cross(q.normal).times(r.offset))
-  Corner { faces: meeting, scaled: scaled.times(scale.sign()), scale: scale.abs() }
+  corner = Corner { faces: meeting, scaled: scaled.times(scale.sign()), scale: scale.abs() }
+  prove scale == det(p.normal, q.normal, r.normal)
+  proof meets_by_cramer(p, q, r, corner.spot(), scale.sign())
+  corner
 }
 
 fn face(x: i16, y: i16, z: i16, offset: i32) -> Face { Face { normal: Vector { x, y, z }, offset } }
@@ -86,6 +178,8 @@ fn Face.flipped(self) -> Face { Face { normal: @normal.times(-1), offset: -@offs
 
 // Only the sign means anything. It's positive on the piece's side of the face.
 fn Face.height_of(self, corner: Corner) -> i128 {
+  claim result == height(self, corner.spot())
+
   @normal.dot(corner.scaled) - @offset * corner.scale
 }
 

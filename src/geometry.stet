@@ -27,6 +27,22 @@ pub data Area { low: Point, high: Point } where is_below(low, high)
 // A point is in front of the plane if a*x + b*y + c*z > d, and behind it if that sum is less.
 pub data Plane { a: i16, b: i16, c: i16, d: i32 } where a != 0 or b != 0 or c != 0
 
+// Any place in space whose coordinates are fractions: x / scale, y / scale and z / scale.
+pub spec data Spot { x: Int, y: Int, z: Int, scale: Int }
+
+// Whether the spot is inside the area, and not on its surface.
+pub spec fn Area.has(self, spot: Spot) -> Bool {
+  spot.scale > 0
+    and @low.x * spot.scale < spot.x < @high.x * spot.scale
+    and @low.y * spot.scale < spot.y < @high.y * spot.scale
+    and @low.z * spot.scale < spot.z < @high.z * spot.scale
+}
+
+// It's positive in front of the plane, negative behind it, and 0 on it.
+pub spec fn Plane.side_of(self, spot: Spot) -> Int {
+  @a * spot.x + @b * spot.y + @c * spot.z - @d * spot.scale
+}
+
 // A tree is written as a list of these. A split is followed by the whole tree that's behind its
 // plane, and then by the one that's in front.
 pub type Node = empty | solid | split(Plane)
