@@ -5,7 +5,7 @@
 // more than three faces ever meet, though several corners may be in the same place.
 import ./geometry { Area, Plane, Spot }
 
-part proofs/corners, proofs/edges
+part proofs/corners, proofs/edges, proofs/aims, proofs/tallies
 
 // Normals have 16 bits and offsets have 32, so nothing that's worked out here needs more than 83.
 data Vector { x: i128, y: i128, z: i128 }
@@ -17,11 +17,15 @@ data Face { normal: Vector, offset: i128 }
 // piece's list, in rising order.
 data Corner { faces: [Size; 3], scaled: Vector, scale: i128 }
 
+// Two faces that meet, in rising order.
+type Edge = (Size, Size)
+
 // A convex solid that has some volume.
 pub type Piece { faces: List<Face>, corners: List<Corner> }
   claim any spot: Spot { is_inside(spot, @faces) }
   claim every corner in @corners { corner.is_corner_of(@faces) }
-  claim every edge: Edge { ends_of(edge, @corners) % 2 == 0 }
+  claim every face in @faces { is_plane(face) }
+  claim is_complete(@corners, @faces)
 
 spec fn is_inside(spot: Spot, faces: [Face]) -> Bool {
   spot.scale > 0 and every face in faces { height(face, spot) > 0 }
@@ -43,91 +47,84 @@ pub fn Piece.box(area: Area) -> Piece {
   ]
 
   corners = List.filled_by(8, i => corner_of(faces, [i % 2, 2 + i / 2 % 2, 4 + i / 4]))
-  prove is_inside(
-    Spot {
-      x: area.low.x + area.high.x,
-      y: area.low.y + area.high.y,
-      z: area.low.z + area.high.z,
-      scale: 2,
-    },
-    faces,
-  )
-  prove corners == [
-    corners[0],
-    corners[1],
-    corners[2],
-    corners[3],
-    corners[4],
-    corners[5],
-    corners[6],
-    corners[7],
-  ]
+  prove every spot: Spot { is_inside(spot, faces) == area.has(spot) }
+  prove area.has(area.middle())
+  proof box_is_complete(faces, corners)
   Piece { faces, corners }
 }
 
 // Returns the part that's in front of the plane, or none if that has no volume.
 pub fn Piece.in_front_of(self, plane: Plane) -> Piece? {
+  claim every spot: Spot {
+    (result is some(part) and part.has(spot)) == (@has(spot) and plane.side_of(spot) > 0)
+  }
+
   @cut(face(plane.a, plane.b, plane.c, plane.d))
 }
 
 // Returns the part that's behind the plane, or none if that has no volume.
 pub fn Piece.behind(self, plane: Plane) -> Piece? {
+  claim every spot: Spot {
+    (result is some(part) and part.has(spot)) == (@has(spot) and plane.side_of(spot) < 0)
+  }
+
   @cut(face(plane.a, plane.b, plane.c, plane.d).flipped())
 }
 
 fn Piece.cut(self, new_face: Face) -> Piece? {
-  if @corners.all(corner => new_face.height_of(corner) <= 0) { return none }
-  if @corners.all(corner => new_face.height_of(corner) >= 0) { return self }
+  proved require is_plane(new_face)
+  claim every spot: Spot {
+    (result is some(part) and part.has(spot)) == (@has(spot) and height(new_face, spot) > 0)
+  }
 
-  // An edge is a pair of faces. It crosses the plane if just one of its two corners is cut off.
+  if @corners.all(corner => new_face.height_of(corner) <= 0) {
+    prove every spot: Spot { height(opposite(new_face), spot) == -height(new_face, spot) }
+    proof corners_bound(self, opposite(new_face))
+    return none
+  }
+
+  if @corners.all(corner => new_face.height_of(corner) >= 0) {
+    proof corners_bound(self, new_face)
+    return self
+  }
+
+  // An edge crosses the plane if just one of its two corners is cut off.
+  faces = @faces + [new_face]
   var corners = List<Corner>(), crossing_edges = Set<Edge>()
   for at, corner in @corners {
     invariant every kept in corners { @corners.has(kept) and height(new_face, kept.spot()) > 0 }
-    invariant every edge in crossing_edges {
-      any lost in @corners {
-        has_edge(lost.faces, edge) and height(new_face, lost.spot()) <= 0
-      }
-    }
-
-    invariant every edge: Edge {
-      (ends_of(edge, @corners[..at]) + ends_of(edge, corners) + Int(crossing_edges.has(edge))) % 2
-        == 0
-    }
-
-    invariant every edge: Edge {
-      (
-        ends_of(edge, @corners[..at]) + ends_of(edge, corners)
-          + new_ends_of(edge, crossing_edges.keys(), @faces.size)
-      ) % 2 == 0
-    }
+    invariant every edge in crossing_edges { loses_a_corner(edge, @corners, new_face) }
+    invariant stand_in_for(@corners[..at], corners, crossing_edges, faces, @faces.size)
 
     if new_face.height_of(corner) > 0 {
       corners.push(corner)
       continue
     }
 
+    proof lost_corner_is_replaced(@faces, @corners, new_face, corner, @faces.size)
     [a, b, c] = corner.faces
     toggle(edit crossing_edges, (a, b))
     toggle(edit crossing_edges, (a, c))
     toggle(edit crossing_edges, (b, c))
   }
 
-  faces = @faces + [new_face]
+  prove every probe: Probe {
+    probe.tally(faces, @corners) == probe.tally(@faces, @corners)
+  }
+
   prove every edge in crossing_edges { is_crossing(edge, @corners, new_face) } by {
-    prove ends_of(edge, corners) % 2 == 1
+    prove Probe.edge(edge).tally(faces, corners) % 2 == 1
     prove any kept in corners { has_edge(kept.faces, edge) }
   }
 
   spec kept = corners
   for (a, b) in crossing_edges {
+    spec done = crossing_edges.keys()[..crossing_edges.size - _rest.size()]
+
     invariant every corner in corners { corner.is_corner_of(faces) }
-    invariant every edge: Edge {
-      ends_of(edge, corners)
-        == ends_of(edge, kept) + new_ends_of(
-          edge,
-          crossing_edges.keys()[..crossing_edges.size - _rest.size()],
-          @faces.size,
-        )
+    invariant every probe: Probe {
+      probe.tally(faces, corners)
+        == probe.tally(faces, kept) + probe.new_tally(faces, done, @faces.size)
     }
 
     corner = corner_of(faces, [a, b, @faces.size])
@@ -139,21 +136,10 @@ fn Piece.cut(self, new_face: Face) -> Piece? {
   Piece { faces, corners }
 }
 
-fn toggle(edit edges: Set<Edge>, toggled: Edge) {
-  claim every edge: Edge {
-    edges.has(edge) == ((old edges).has(edge) != (edge == toggled))
-  }
+fn toggle(edit edges: Set<Edge>, edge: Edge) {
+  claim is_toggled(edge, old edges, edges)
 
-  claim every edge: Edge {
-    every new_face: Size {
-      (
-        new_ends_of(edge, edges.keys(), new_face) + new_ends_of(edge, (old edges).keys(), new_face)
-          + Int(has_edge([toggled.0, toggled.1, new_face], edge))
-      ) % 2 == 0
-    }
-  }
-
-  if edges.has(toggled) { edges.swap_remove(toggled) } else { edges.add(toggled) }
+  if edges.has(edge) { edges.swap_remove(edge) } else { edges.add(edge) }
 }
 
 // Finds where three faces meet, by Cramer's rule.

@@ -38,6 +38,10 @@ pub spec fn Area.has(self, spot: Spot) -> Bool {
     and @low.z * spot.scale < spot.z < @high.z * spot.scale
 }
 
+pub spec fn Area.middle(self) -> Spot {
+  Spot { x: @low.x + @high.x, y: @low.y + @high.y, z: @low.z + @high.z, scale: 2 }
+}
+
 // It's positive in front of the plane, negative behind it, and 0 on it.
 pub spec fn Plane.side_of(self, spot: Spot) -> Int {
   @a * spot.x + @b * spot.y + @c * spot.z - @d * spot.scale

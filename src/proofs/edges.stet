@@ -4,25 +4,18 @@
 // one, and the new corner is between the two.
 part of convex
 
-type Edge = (Size, Size)
-
 spec fn has_edge(faces: [Size; 3], edge: Edge) -> Bool {
   [a, b, c] = faces
   edge == (a, b) or edge == (a, c) or edge == (b, c)
 }
 
-spec fn ends_of(edge: Edge, corners: [Corner]) -> Int {
-  corners.count(corner => has_edge(corner.faces, edge))
-}
-
-// The same, for the corners that a new face will make on these edges.
-spec fn new_ends_of(edge: Edge, crossing: [Edge], new_face: Size) -> Int {
-  crossing.count(crossed => has_edge([crossed.0, crossed.1, new_face], edge))
+spec fn loses_a_corner(edge: Edge, corners: [Corner], cut: Face) -> Bool {
+  any lost in corners { has_edge(lost.faces, edge) and height(cut, lost.spot()) <= 0 }
 }
 
 // Whether an edge goes from a corner that's cut off to one that's kept.
 spec fn is_crossing(edge: Edge, corners: [Corner], cut: Face) -> Bool {
-  (any lost in corners { has_edge(lost.faces, edge) and height(cut, lost.spot()) <= 0 })
+  loses_a_corner(edge, corners, cut)
     and any kept in corners { has_edge(kept.faces, edge) and height(cut, kept.spot()) > 0 }
 }
 
