@@ -72,6 +72,30 @@ spec fn end_of_tree(nodes: [Node], at: Int) -> Int {
   }
 }
 
+// Whether the spot is in a solid leaf of the tree that begins at `at`, and not on one of its sides.
+spec fn is_solid_at(nodes: [Node], at: Int, spot: Spot) -> Bool {
+  decreases max(nodes.size - at, 0)
+
+  match nodes.get(at) {
+    some(:solid) => true
+    some(:split(plane)) if plane.side_of(spot) < 0 => is_solid_at(nodes, at + 1, spot)
+    some(:split(plane)) if plane.side_of(spot) > 0 =>
+      is_solid_at(nodes, end_of_tree(nodes, at + 1), spot)
+    else => false
+  }
+}
+
+// Whether some spot is inside both the area and a wall. Surfaces don't count, so then they share
+// some volume.
+pub spec fn Tree.fills_some_of(self, area: Area) -> Bool {
+  any spot: Spot { area.has(spot) and is_solid_at(@nodes, 0, spot) }
+}
+
+// Whether the spot is in one of the pieces, and is solid by the tree that goes with it.
+spec fn is_solid_in_any(nodes: [Node], pieces: [(Size, convex.Piece)], spot: Spot) -> Bool {
+  any (at, piece) in pieces { piece.has(spot) and is_solid_at(nodes, at, spot) }
+}
+
 pub fn is_below(low: Point, high: Point) -> Bool {
   low.x < high.x and low.y < high.y and low.z < high.z
 }
@@ -123,8 +147,14 @@ pub fn Tree.of(take nodes: List<Node>) -> Tree? {
 // The box is really cut at each plane. Sending all of it down both sides would be simpler, but
 // would find walls that aren't there near a slanted edge, such as the lip of a ramp.
 pub fn Tree.has_solid_in(self, area: Area) -> Bool {
+  claim result == @fills_some_of(area)
+
   var waiting: List<(Size, convex.Piece)> = [(0, convex.Piece.box(area))]
   while waiting.pop() is some((at, piece)) {
+    invariant every spot: Spot {
+      is_solid_in_any(@nodes, waiting, spot) == (area.has(spot) and is_solid_at(@nodes, 0, spot))
+    }
+
     match @nodes[at] {
       :empty => {}
       :solid => return true

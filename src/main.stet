@@ -146,15 +146,20 @@ fn build(source_path: Path, out: Path) {
       from == source_path and any source.parse(parsed_text) returned parsed {
         parsed_text == text
           and level_file.encode(parsed) returned saved
-          and player.place(
-            parsed.opening.start.position, parsed, parsed.opening.statuses,
-          ) returned _
+          and player.has_room(parsed.opening.start.position, parsed, parsed.opening.statuses)
       }
     }
   }
 
   claim before io.save(to, _, _) {
     to == out and io.is_same_file(source_path, to) returned false
+  }
+
+  // The start is only refused if there's no room there.
+  claim if fails :start_refused(_) {
+    any source.parse(_) returned parsed {
+      not player.has_room(parsed.opening.start.position, parsed, parsed.opening.statuses)
+    }
   }
 
   refuse_to_overwrite(source_path, out)

@@ -1,6 +1,6 @@
 // The player's box, and where it may start.
 import ./geometry { Area, Point }
-import ./level { Level, Status }
+import ./level { Level, Object, Status }
 
 const half_width = 16
 const height = 56
@@ -22,7 +22,20 @@ pub Blocked is Shown {
 // have these statuses.
 pub fn place(feet: Point, played: Level, statuses: [Status]) -> Area fails Blocked {
   claim if succeeds {
-    is_player_at(result, feet) and not played.tree.has_solid_in(result)
+    is_player_at(result, feet) and not played.tree.fills_some_of(result)
+  }
+
+  // A start is refused only if it has to be, and for a reason that's true.
+  claim succeeds == has_room(feet, played, statuses)
+  claim if fails :wall(box) { is_player_at(box, feet) and played.tree.fills_some_of(box) }
+  claim if fails :door(box, name) {
+    is_player_at(box, feet) and any id, object in played.objects {
+      object.name == name and is_shut_on(box, object, statuses.get(id))
+    }
+  }
+
+  claim if fails :edge_of_world {
+    every box: Area { not is_player_at(box, feet) }
   }
 
   // No part of the player is in a door that isn't open.
@@ -38,11 +51,34 @@ pub fn place(feet: Point, played: Level, statuses: [Status]) -> Area fails Block
   if played.tree.has_solid_in(box) { fail :wall(box) }
   for id, object in played.objects {
     if object.kind is :door(area) and statuses[id] is not :on and area.overlaps(box) {
+      spec shared = Point {
+        x: max(area.low.x, box.low.x),
+        y: max(area.low.y, box.low.y),
+        z: max(area.low.z, box.low.z),
+      }
+
+      prove has_cell(area, shared) and has_cell(box, shared)
       fail :door(box, object.name)
     }
   }
 
   box
+}
+
+// Whether the player's box fits the coordinates, and shares no volume with a wall or a closed door.
+pub spec fn has_room(feet: Point, played: Level, statuses: [Status]) -> Bool {
+  any box: Area {
+    is_player_at(box, feet)
+      and not played.tree.fills_some_of(box)
+      and every id, object in played.objects { not is_shut_on(box, object, statuses.get(id)) }
+  }
+}
+
+// Whether the object is a door that isn't open, and that has some of the box in it.
+spec fn is_shut_on(box: Area, object: Object, status: Status?) -> Bool {
+  object.kind is :door(area)
+    and status is not some(:on)
+    and any cell: Point { has_cell(area, cell) and has_cell(box, cell) }
 }
 
 spec fn is_player_at(box: Area, feet: Point) -> Bool {

@@ -49,6 +49,10 @@ pub fn make(original: LevelFile, taken: Route, tick: Tick, start: Start) -> Prac
       and level.are_events_of(original.level.objects, result.opening.pending)
   }
 
+  // A start is accepted just if there's room for the player, with the doors as the rules leave
+  // them.
+  claim succeeds == player.has_room(start.position, original.level, outcome.statuses)
+
   // The start is the one that was asked for, and is judged with the doors as they're saved.
   claim if succeeds {
     result.opening.start == start
