@@ -23,7 +23,7 @@ type Edge = (Size, Size)
 // A convex solid that has some volume.
 pub type Piece { faces: List<Face>, corners: List<Corner> }
   claim any spot: Spot { is_inside(spot, @faces) }
-  claim every corner in @corners { corner.is_corner_of(@faces) }
+  claim every corner in @corners { corner.is_corner_of(@faces) and corner.is_in_range() }
   claim every face in @faces { is_plane(face) }
   claim is_complete(@corners, @faces)
 
@@ -121,7 +121,7 @@ fn Piece.cut(self, new_face: Face) -> Piece? {
   for (a, b) in crossing_edges {
     spec done = crossing_edges.keys()[..crossing_edges.size - _rest.size()]
 
-    invariant every corner in corners { corner.is_corner_of(faces) }
+    invariant every corner in corners { corner.is_corner_of(faces) and corner.is_in_range() }
     invariant every probe: Probe {
       probe.tally(faces, corners)
         == probe.tally(faces, kept) + probe.new_tally(faces, done, @faces.size)
@@ -144,6 +144,9 @@ fn toggle(edit edges: Set<Edge>, edge: Edge) {
 
 // Finds where three faces meet, by Cramer's rule.
 fn corner_of(faces: [Face], meeting: [Size; 3]) -> Corner {
+  proved require every at in meeting { at < faces.size and is_plane(faces[at]) }
+  claim never panics
+  claim result.is_in_range()
   claim result.faces == meeting and result.is_on_if_they_meet(faces)
 
   (p, q, r) = (faces[meeting[0]], faces[meeting[1]], faces[meeting[2]])
@@ -164,6 +167,8 @@ fn Face.flipped(self) -> Face { Face { normal: @normal.times(-1), offset: -@offs
 
 // Only the sign means anything. It's positive on the piece's side of the face.
 fn Face.height_of(self, corner: Corner) -> i128 {
+  proved require is_plane(self) and corner.is_in_range()
+  claim never panics
   claim result == height(self, corner.spot())
 
   @normal.dot(corner.scaled) - @offset * corner.scale

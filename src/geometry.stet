@@ -55,7 +55,7 @@ pub type Tree {
   pub readonly nodes: List<Node>,
   fronts: List<Size>,  // For each split, the position of the tree that's in front of it.
 }
-  claim @fronts.size == @nodes.size
+  claim @fronts.size == @nodes.size and end_of_tree(@nodes, 0) == @nodes.size
   claim every at, node in @nodes {
     if node is :split(_) { @fronts[at] == end_of_tree(@nodes, at + 1) }
   }
@@ -151,6 +151,8 @@ pub fn Tree.has_solid_in(self, area: Area) -> Bool {
 
   var waiting: List<(Size, convex.Piece)> = [(0, convex.Piece.box(area))]
   while waiting.pop() is some((at, piece)) {
+    invariant every (start, _) in waiting { end_of_tree(@nodes, start) <= @nodes.size }
+    decreases waiting.sum(((start, _)) => end_of_tree(@nodes, start) - start)
     invariant every spot: Spot {
       is_solid_in_any(@nodes, waiting, spot) == (area.has(spot) and is_solid_at(@nodes, 0, spot))
     }

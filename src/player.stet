@@ -21,6 +21,9 @@ pub Blocked is Shown {
 // Returns the box of a player whose feet are here, if there's room for it while the level's objects
 // have these statuses.
 pub fn place(feet: Point, played: Level, statuses: [Status]) -> Area fails Blocked {
+  require statuses.size == played.objects.size
+  claim never panics
+  claim terminates
   claim if succeeds {
     is_player_at(result, feet) and not played.tree.fills_some_of(result)
   }

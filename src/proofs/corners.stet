@@ -36,6 +36,15 @@ spec fn Corner.is_corner_of(self, faces: [Face]) -> Bool {
   @is_on(faces) and every face in faces { height(face, @spot()) >= 0 }
 }
 
+// What Cramer's rule can give for 16-bit normals and 32-bit offsets, so that heights fit an i128.
+spec fn Corner.is_in_range(self) -> Bool {
+  most = 1 << 64
+  0 <= @scale <= 1 << 48
+    and -most <= @scaled.x <= most
+    and -most <= @scaled.y <= most
+    and -most <= @scaled.z <= most
+}
+
 // Cramer's rule puts the spot on all three faces.
 proof fn meets_by_cramer(p: Face, q: Face, r: Face, spot: Spot, sign: Int) {
   require spot.scale == det(p.normal, q.normal, r.normal) * sign
