@@ -40,7 +40,7 @@ pub spec fn World.is_saved_in(self, opening: Opening) -> Bool {
 
 // ## Signals
 
-spec fn World.with_status(self, id: Int, status: Status) -> World {
+pub spec fn World.with_status(self, id: Int, status: Status) -> World {
   require 0 <= id < @statuses.size
 
   World { ..self, statuses: @statuses.with_item_at(id, status) }
@@ -84,7 +84,7 @@ pub spec fn World.settle(self, objects: [Object]) -> World {
 }
 
 // A counter is spent as it joins the queue, which is why `settle` ends.
-spec fn World.firings_left(self) -> Int {
+pub spec fn World.firings_left(self) -> Int {
   @waiting.size + @statuses.count(status => status is not :spent)
 }
 
@@ -131,19 +131,22 @@ pub spec fn World.wait_until(self, objects: [Object], tick: Int) -> World {
 pub spec fn World.take_turns(self, objects: [Object], id: Int, last_tick: Int) -> World {
   require id >= 0
   decreases (max(last_tick - @now, 0), max(objects.size - id, 0))
+  claim result.now == max(@now, last_tick)
 
   if id >= objects.size {
     if @now >= last_tick { return self }
     return World { ..self, now: @now + 1 }.take_turns(objects, 0, last_tick)
   }
 
-  next = if Id.of(id) is some(delay) and @events.has(Event { tick: @now, delay }) {
+  @take_turn(objects, id).take_turns(objects, id + 1, last_tick)
+}
+
+pub spec fn World.take_turn(self, objects: [Object], id: Int) -> World {
+  if Id.of(id) is some(delay) and @events.has(Event { tick: @now, delay }) {
     @use_up(delay).fire(objects, delay)
   } else {
     self
   }
-
-  next.take_turns(objects, id + 1, last_tick)
 }
 
 // Takes away the delay's event for this tick, as it goes off.
