@@ -26,6 +26,44 @@ test "an unchanged level says so" {
     == "The practice level begins at tick 0 of the route.\n\nNothing had to change.\n"
 }
 
+test "a start that moved along any axis, or turned, is explained" {
+  (was, row) = each(
+    ("99,0,0 facing 0", "start  99,0,0 -> 100,0,0  as you asked"),
+    ("100,1,0 facing 0", "start  100,1,0 -> 100,0,0  as you asked"),
+    ("100,0,-1 facing 0", "start  100,0,-1 -> 100,0,0  as you asked"),
+    ("100,0,0 facing 90", "facing  90 -> 0  as you asked"),
+  )
+  expect explained(source.parse("empty\nstart {was}"), "", 0).1
+    == "The practice level begins at tick 0 of the route.\n\n{row}\n"
+}
+
+test "a row names the last sender, and the route's line that led to it" {
+  objects = """
+    switch lever 0,0,0 1,1,1
+      fire pair
+      fire many
+    counter pair 2
+      fire timer
+    counter many 9
+    delay timer 10
+      open gate
+    door gate 0,0,0 1,1,1
+    """
+  expect explanation(objects, "1 lever\n2 lever\n3 lever\n13 lever\n13 lever", 12) == """
+    The practice level begins at tick 12 of the route.
+
+    switch lever  off -> on                touched on tick 3 (route line 3)
+    counter pair  0 of 2 -> 2 of 2, spent  by lever on tick 2 (route line 2)
+    counter many  0 of 9 -> 3 of 9         by lever on tick 3 (route line 3)
+    door gate     closed -> open           by timer on tick 12 (route line 2)
+
+    Note: left out 2 touches after tick 12.
+
+    """
+  expect explanation(objects, "1 lever\n2 lever", 2)
+    .contains("started, 10 ticks left   by pair on tick 2 (route line 2)")
+}
+
 test "events that the level began with are accounted for" {
   objects = "delay timer 5\n open gate\n open gate\ndoor gate 0,0,0 1,1,1\npending timer 1\npending timer 4\npending timer 9"
   expect explanation(objects, "", 4) == """
