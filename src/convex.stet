@@ -156,7 +156,6 @@ fn corner_of(faces: [Face], meeting: [Size; 3]) -> Corner {
     .plus(r.normal.cross(p.normal).times(q.offset))
     .plus(p.normal.cross(q.normal).times(r.offset))
   corner = Corner { faces: meeting, scaled: scaled.times(scale.sign()), scale: scale.abs() }
-  prove scale == det(p.normal, q.normal, r.normal)
   proof meets_by_cramer(p, q, r, corner.spot(), scale.sign())
   corner
 }

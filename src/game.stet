@@ -198,14 +198,11 @@ fn Game.fire(edit self, first: Id, line: Size?) {
   while firing.pop_front() is some(sender) {
     invariant @is_in_step() and @world.waiting == firing.items()
     invariant @world.settle(@objects) == (old @world).fire(@objects, first)
-    invariant every event in @world.events { event.tick > @now or (old @world).events.has(event) }
 
     @world = proof_only(World { ..@world, waiting: @world.waiting[1..] })
     spec before = @world
     for at, link in @objects[sender].links {
-      invariant @is_in_step() and @world.waiting == firing.items()
       invariant @world == before.send(@objects, @objects[sender].links[..at])
-      invariant every event in @world.events { event.tick > @now or (old @world).events.has(event) }
 
       if @signal(link, Cause { tick: @now, sender, line }) { firing.push_back(link.target) }
     }

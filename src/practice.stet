@@ -113,7 +113,6 @@ fn play(played: Level, taken: Route, last_tick: Tick) -> Run {
 
   var run = Run { game: Game(played), ineffective: [], left_out: 0 }
   for at, touch in taken.touches {
-    invariant run.game.is_in_step() and run.game.objects == played.objects
     invariant run.game.world == rules.after_touches(played, taken.touches[..at], last_tick)
     invariant history.accounts_for_touches(
       played,

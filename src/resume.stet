@@ -81,6 +81,7 @@ proof fn touches_agree(early: World, late: World, lead: Int, objects: [Object], 
   claim is_behind(early.touch(objects, id), late.touch(objects, id), lead)
 
   if id < early.statuses.size {
+    // The object fires as it is, or with one of these statuses.
     firings_agree(early, late, lead, objects, id)
     firings_agree(early.with_status(id, :idle), late.with_status(id, :idle), lead, objects, id)
     firings_agree(early.with_status(id, :on), late.with_status(id, :on), lead, objects, id)
@@ -178,7 +179,6 @@ proof fn routes_agree(
 
   if rest.last() is some(last) {
     (before, replayed_before) = (rest[..rest.size - 1], replayed[..rest.size - 1])
-    prove (done + rest)[..done.size + rest.size - 1] == done + before
     if last.tick > end {
       routes_agree(original, practice, done, before, replayed_before, cut, end, tick)
     } else {

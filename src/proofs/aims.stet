@@ -80,18 +80,7 @@ proof fn tilt_breaks_ties(aim: Vector, a: Vector, b: Vector, other: Vector) {
   (x, y, z) = (a.y * b.z - a.z * b.y, a.z * b.x - a.x * b.z, a.x * b.y - a.y * b.x)
   prove x.abs() <= 1 << 31, y.abs() <= 1 << 31, z.abs() <= 1 << 31
   prove det(tilted(aim), a, b) == det(aim, a, b) * (1 << 99) + x * (1 << 66) + y * (1 << 33) + z
-  prove det(other, a, b) == other.x * x + other.y * y + other.z * z
   prove if det(other, a, b) != 0 { x != 0 or y != 0 or z != 0 }
-  parts_outweigh(det(aim, a, b), x, y, z)
-}
-
-proof fn parts_outweigh(first: Int, x: Int, y: Int, z: Int) {
-  require x.abs() <= 1 << 31, y.abs() <= 1 << 31, z.abs() <= 1 << 31
-  claim if first * (1 << 99) + x * (1 << 66) + y * (1 << 33) + z == 0 {
-    x == 0 and y == 0 and z == 0
-  }
-
-  cases first > 0, first < 0, x > 0, x < 0, y > 0, y < 0
 }
 
 // ## Cutting off a corner
@@ -102,10 +91,6 @@ proof fn dets_are_related(shared: Vector, p: Vector, q: Vector, r: Vector, s: Ve
       - det(shared, p, r) * det(shared, q, s)
       + det(shared, p, s) * det(shared, q, r)
     == 0
-}
-
-spec fn sign(n: Int) -> Int {
-  if n > 0 { 1 } else if n < 0 { -1 } else { 0 }
 }
 
 spec fn sign_of_product(a: Int, b: Int) -> Int {
@@ -122,9 +107,6 @@ proof fn signs_are_related(shared: Vector, p: Vector, q: Vector, r: Vector, s: V
   claim terms.has(1) == terms.has(-1)
 
   dets_are_related(shared, p, q, r, s)
-  prove sign(det(shared, p, q) * det(shared, r, s)) == terms[0]
-  prove sign(det(shared, p, r) * det(shared, q, s)) == -terms[1]
-  prove sign(det(shared, p, s) * det(shared, q, r)) == terms[2]
 }
 
 spec fn is_odd(a: Bool, b: Bool, c: Bool) -> Bool { (a != b) != c }
@@ -213,10 +195,6 @@ proof fn lost_is_not_highest(a: Face, b: Face, c: Face, cut: Face, lost: Spot, k
   opposite_negates(cut, lost, b.normal, c.normal)
   opposite_negates(cut, kept, a.normal, c.normal)
   opposite_negates(cut, kept, a.normal, b.normal)
-  det_alternates(away.normal, a.normal, b.normal)
-  det_alternates(away.normal, a.normal, c.normal)
-  det_alternates(cut.normal, a.normal, b.normal)
-  det_alternates(cut.normal, a.normal, c.normal)
   if is_within(away.normal, a.normal, b.normal, c.normal) {
     corner_is_lowest(a, b, c, lost, away, kept)
   }
@@ -229,8 +207,5 @@ proof fn untilted_is_within(aim: Vector, a: Vector, b: Vector, c: Vector) {
   tilt_breaks_ties(aim, a, b, c)
   tilt_breaks_ties(aim, a, c, b)
   tilt_breaks_ties(aim, b, c, a)
-  det_alternates(aim, a, b)
-  det_alternates(aim, a, c)
   det_alternates(tilted(aim), a, b)
-  det_alternates(tilted(aim), a, c)
 }

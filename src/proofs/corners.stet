@@ -84,18 +84,6 @@ proof fn height_from_corner(a: Face, b: Face, c: Face, corner: Spot, other: Face
         + det(a.normal, other.normal, c.normal) * height(b, spot)
         + det(a.normal, b.normal, other.normal) * height(c, spot)
     )
-
-  prove det(a.normal, b.normal, c.normal)
-      * (corner.scale * height(other, spot) - spot.scale * height(other, corner))
-    == det(other.normal, b.normal, c.normal) * (
-      corner.scale * height(a, spot) - spot.scale * height(a, corner)
-    )
-      + det(a.normal, other.normal, c.normal) * (
-        corner.scale * height(b, spot) - spot.scale * height(b, corner)
-      )
-      + det(a.normal, b.normal, other.normal) * (
-        corner.scale * height(c, spot) - spot.scale * height(c, corner)
-      )
 }
 
 // A spot on the line from one to another, with a weight for each.
@@ -128,7 +116,6 @@ proof fn cut_meets_edge(a: Face, b: Face, c: Face, cut: Face, lost: Spot, kept: 
   claim det(a.normal, b.normal, cut.normal) != 0
 
   height_from_corner(a, b, c, lost, cut, kept)
-  prove lost.scale * height(cut, kept) - kept.scale * height(cut, lost) > 0
 }
 
 // That spot is between the two, so it's outside no face that both are inside.
@@ -153,12 +140,10 @@ proof fn crossing_is_between(
 
   (up, down) = (height(cut, kept), -height(cut, lost))
   between = mix(lost, up, kept, down)
-  height_of_mix(a, lost, up, kept, down)
-  height_of_mix(b, lost, up, kept, down)
-  height_of_mix(cut, lost, up, kept, down)
   height_of_mix(other, lost, up, kept, down)
   prove height(a, between) == 0, height(b, between) == 0, height(cut, between) == 0
-  prove between.scale > 0, height(other, between) >= 0
   height_from_corner(a, b, cut, crossing, other, between)
+
+  // Both are on all three faces, so they're the same spot, at different scales.
   prove crossing.scale * height(other, between) == between.scale * height(other, crossing)
 }

@@ -64,10 +64,9 @@ proof fn cut_leaves_volume(faces: [Face], corners: [Corner], cut: Face) {
       pull = height(cut, spot).abs() + 1
       near = mix(spot, 1, top.spot(), pull)
       height_of_mix(cut, spot, 1, top.spot(), pull)
-      prove every face in faces { height(face, near) > 0 } by {
-        height_of_mix(face, spot, 1, top.spot(), pull)
-      }
+      prove every face in faces { height(face, near) > 0 }
 
+      // This is the spot that the claim asks for.
       prove is_inside(near, faces + [cut])
     }
   }

@@ -57,12 +57,9 @@ proof fn box_is_complete(faces: [Face], corners: [Corner]) {
     ]
     if probe is :aim(aim) and is_small(aim) {
       tilt = tilted(aim)
-      prove tilt.x != 0, tilt.y != 0, tilt.z != 0
       prove every i, corner in corners {
         is_lowest(aim, faces, corner.faces)
           == (i == Int(tilt.x < 0) + 2 * Int(tilt.y < 0) + 4 * Int(tilt.z < 0))
-      } by {
-        cases i
       }
     }
   }
