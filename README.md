@@ -34,27 +34,51 @@ The exit code is 1 for a start that's refused, 2 for a bad command line or input
 couldn't be written.
 
 ## What's proved
+**The files**
+- `make` plays the route that it read on the level that it read, to the `--tick` that was given or
+  else the last touch. It saves the `--start` and `--facing` that were given, in the `--out` file.
+- Each line of a route becomes one touch, with that line's tick and object. Splitting the text into
+  lines and words is only tested.
 - The file that `make` saves has the geometry of the file that it read, byte for byte.
-- What was spent or taken in the original is still so in the practice level. Any one-time object is
-  spent once it has been touched, unless the player lacked its pickup. Touching or signaling
-  something that's spent changes nothing.
-- A signaled delay gets an event exactly its own number of ticks away, and no event is lost or moved
-  before it's due. The practice level has just the game's pending events, each with exactly the
-  ticks that it had left. That includes those that the original began with.
-- The start, states and events are saved in bytes that read back as the same ones. Finding those
-  bytes in the file, and its checksum, are only tested.
-- A start is accepted only if the player's box is clear of every closed door, and the search for
-  walls finds none in it. That search is only tested.
-- `make` saves only after finding that the output isn't the original level's file.
+- The start, states and events are saved in bytes that read back as the same ones, and the states
+  and events are ones that the level can have. Finding those bytes in the file, and its checksum,
+  are only tested.
+- `make` and `build` save only after finding that the output isn't one of their inputs.
+
+**The start**
+- `make` accepts a start just if the player's box fits the game's coordinates and shares no volume
+  with a wall, or with a door that the route leaves closed. So a blocked start is refused, and a
+  clear one isn't. That holds for any tree of planes, however thin or slanted a wall is.
+- `build` judges the level's own start in the same way, with the doors as they begin.
+- A refusal's reason is true, and judging a start always ends, with no overflow or panic.
+
+**The states and events**
+- The practice level has just the states and pending events that the game's rules give. That
+  includes the order in which waiting counters fire, and in which delays go off on the same tick.
+  The proof takes the rules from src/rules.stet, which restates FORMAT.md a tick and a signal at a
+  time. That those two agree is only tested.
+- What was spent or taken in the original is still so. A one-time object is spent if the route
+  touched it while the player had any pickup that it needs. Touching or signaling something that's
+  spent changes nothing.
+- A trigger, switch or pickup that wasn't touched, or only without its pickup, is as it was. So is a
+  door or a counter that got no signal.
+- Every event was either in the original, or was started by a signal exactly its delay's ticks
+  before it's due. Each has gone off once, on its own tick, if that has come. Otherwise it's pending
+  in the practice level, with exactly the ticks that it had left.
+- Playing the rest of the route from a practice level gives the same states and events as playing
+  all of it from the original (src/resume.stet). That the files are the same too is only tested, and
+  so is a cut between two touches on one tick.
+
+The proofs are about runs that finish. Apart from judging the start, they don't rule out a panic:
+indexes, sums and a few preconditions are checked at run time.
 
 ## What's only tested
-- The search for walls, which uses exact integers, is compared with a different exact method, on
-  random trees. That also tests that a clear start isn't refused.
-- What signals do to doors and counters, and in what order, is compared with a model that plays one
-  tick at a time, on random levels.
-- Playing on from a practice level gives the same file as playing the whole route from the original.
-- The explanation accounts for every changed state and event.
-- Reading the text files and the options, and refusing damaged level files.
+- That the rules in src/rules.stet are FORMAT.md's. The game is compared with a second model, on
+  random levels and on random races between counters and delays, and with cases worked by hand.
+- Reading and writing a level file's tree and objects, and refusing damaged files. The proofs about
+  walls and play start from the level as it was read.
+- Reading a level's source and the options' text, `show`, the messages and the exit codes.
+- The explanation accounts for every changed state and event, and names what caused each.
 - A crash or a failing disk leaves the old output or the whole new one.
 
 A level with 200,000 planes, objects and touches takes under a second. Time grows with the events

@@ -28,7 +28,7 @@ pub type Game {
 
   // How things stand by the plain rules, which each method plays too, for the proofs alone.
   pub readonly world: ProofOnly<World>,
-  pub readonly began: ProofOnly<Opening>,
+  pub readonly began: ProofOnly<Opening>,  // The opening that it was made from.
 }
   claim level.is_wired(@objects) and level.are_possible(@objects, @statuses)
   claim @events.is_valid()
@@ -141,6 +141,7 @@ pub fn Game.touch(edit self, id: Id, line: Size) -> NoEffect? {
   claim @now == old @now and @objects == old @objects
   claim @is_in_step() and @world == (old @world).touch(@objects, id)
 
+  // No other trigger, switch or pickup changes, and nothing does if the player lacks a pickup.
   claim keeps_touchables(old self, self, id)
   claim if @objects[id].kind.needs() is some(pickup) and (old @statuses)[pickup] is not :spent {
     identical(self, old self)

@@ -43,7 +43,7 @@ pub fn make(original: LevelFile, taken: Route, tick: Tick, start: Start) -> Prac
     }
   }
 
-  // They're ones that this level can have, and in the order that its file needs.
+  // The statuses and events are ones that this level can have, in the order that its file needs.
   claim if succeeds {
     level.are_possible(original.level.objects, result.opening.statuses)
       and level.are_events_of(original.level.objects, result.opening.pending)
@@ -70,7 +70,7 @@ pub fn make(original: LevelFile, taken: Route, tick: Tick, start: Start) -> Prac
     history.accounts_for_touches(original.level, taken.touches, tick, result.opening.statuses)
   }
 
-  // So are the doors and counters that got no signal.
+  // The doors, counters and delays that got no signal have the statuses that they had.
   claim if succeeds {
     every id, object in original.level.objects {
       if object.kind is :door(_) | :counter(_) | :delay(_)

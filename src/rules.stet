@@ -1,6 +1,6 @@
 // FORMAT.md's rules of play, written as plainly as they can be, one tick and one signal at a time.
 // None of this is built. game.stet is proved to do the same, so keep the two apart.
-import ./level { Id, Link, Level, Object, Opening, Status }
+import ./level { Id, Level, Link, Object, Opening, Status }
 import ./route { Touch }
 
 pub spec data World {
@@ -9,7 +9,7 @@ pub spec data World {
   events: List<Event>,     // In no order. One that's here twice is still one event.
   waiting: List<Id> = [],  // The objects that are about to fire, in order.
 
-  // What has happened so far. No rule reads these, but the claims in history.stet do.
+  // What has happened so far. No rule reads these, but claims do (history.stet).
   signals: List<Signal> = [],  // Those that reached an object that wasn't spent.
   gone_off: List<Event> = [],  // Each has the tick on which its delay really fired.
 }
