@@ -155,6 +155,8 @@ fn build(source_path: Path, out: Path) {
     to == out and io.is_same_file(source_path, to) returned false
   }
 
+  claim if succeeds { io.save returned _ }
+
   // The start is only refused if there's no room there.
   claim if fails :start_refused(_) {
     any source.parse(_) returned parsed {
