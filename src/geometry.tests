@@ -1,5 +1,6 @@
 import big { Integer }
 import random
+import tasks
 
 fn split(a: i16, b: i16, c: i16, d: i32) -> Node { :split(Plane { a, b, c, d }) }
 
@@ -135,4 +136,19 @@ test "planes and boxes of any size agree with the model" (planes: [Plane; 4], ar
 
   expect_as_model(one_solid(planes), area)
   expect_as_model(one_solid(planes), world)
+}
+
+// ## Memory
+
+fn has_solid_in_little_memory(nodes: List<Node>, area: Area) -> Bool {
+  tasks.isolated(limits: tasks.Limits { memory: 4 << 20 }, () => tree(nodes).has_solid_in(area))
+}
+
+test "a box that's sliced by many planes needs little memory" {
+  slices = 1000
+  floor: List<Node> = [split(0, 0, 1, 0), :solid, :empty]
+  nodes = List.filled_by(slices, i => split(30000, 0, 0, i32(400000 - i)))
+    + [Node.empty]
+    + List.filled(slices, floor).join([])
+  expect not has_solid_in_little_memory(nodes, cube(0, 0, 0, 32))
 }
