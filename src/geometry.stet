@@ -151,6 +151,9 @@ pub fn Tree.has_solid_in(self, area: Area) -> Bool {
 
   var waiting: List<(Size, convex.Piece)> = [(0, convex.Piece.box(area))]
   while waiting.pop() is some((at, piece)) {
+    // A piece can be as large as the tree, so only a few may wait, whatever the tree's shape.
+    invariant waiting.size <= 64
+
     invariant every (start, _) in waiting { end_of_tree(@nodes, start) <= @nodes.size }
     decreases waiting.sum(((start, _)) => end_of_tree(@nodes, start) - start)
     invariant every spot: Spot {

@@ -152,3 +152,22 @@ test "a box that's sliced by many planes needs little memory" {
     + List.filled(slices, floor).join([])
   expect not has_solid_in_little_memory(nodes, cube(0, 0, 0, 32))
 }
+
+test "a deep tree needs little memory, whichever side of each plane it goes on from" (seed: u64) {
+  var rng = random.new(seed)
+  share_behind = [0.0, 0.5, 1.0][rng.below(3)]
+  var before = List<Node>(), after = List<List<Node>>()
+  for i in 0..400 {
+    offset = i32(400000 - i)
+    aside: List<Node> = [split(0, 0, 1, i32(-rng.below(9))), :solid, :empty]
+    if rng.chance(share_behind) {
+      before.push(split(30000, 0, 0, offset))
+      after.push(aside)
+    } else {
+      before += [split(-30000, 0, 0, -offset)] + aside
+    }
+  }
+
+  nodes = before + [Node.empty] + after.reversed().join([])
+  expect not has_solid_in_little_memory(nodes, cube(0, 0, 0, 32))
+}
