@@ -91,9 +91,30 @@ pub spec fn Tree.fills_some_of(self, area: Area) -> Bool {
   any spot: Spot { area.has(spot) and is_solid_at(@nodes, 0, spot) }
 }
 
+// A piece of a box, and the tree that it has yet to be searched by, from `at` up to `end`.
+data Search { at: Size, end: Size, piece: convex.Piece }
+
+spec fn Search.size(self) -> Int { @end - @at }
+
 // Whether the spot is in one of the pieces, and is solid by the tree that goes with it.
-spec fn is_solid_in_any(nodes: [Node], pieces: [(Size, convex.Piece)], spot: Spot) -> Bool {
-  any (at, piece) in pieces { piece.has(spot) and is_solid_at(nodes, at, spot) }
+spec fn is_solid_in_any(nodes: [Node], searches: [Search], spot: Spot) -> Bool {
+  any search in searches {
+    search.piece.has(spot) and is_solid_at(nodes, search.at, spot)
+  }
+}
+
+// How many times a size can be halved before it's 1.
+spec fn halvings(size: Int) -> Int {
+  claim result >= 0
+
+  if size <= 1 { 0 } else { 1 + halvings(size / 2) }
+}
+
+proof fn smaller_has_fewer_halvings(small: Int, large: Int) {
+  require small <= large
+  claim halvings(small) <= halvings(large)
+
+  if small > 1 { smaller_has_fewer_halvings(small / 2, large / 2) }
 }
 
 pub fn is_below(low: Point, high: Point) -> Bool {
@@ -149,13 +170,19 @@ pub fn Tree.of(take nodes: List<Node>) -> Tree? {
 pub fn Tree.has_solid_in(self, area: Area) -> Bool {
   claim result == @fills_some_of(area)
 
-  var waiting: List<(Size, convex.Piece)> = [(0, convex.Piece.box(area))]
-  while waiting.pop() is some((at, piece)) {
+  var waiting: List<Search> = [Search { at: 0, end: @nodes.size, piece: convex.Piece.box(area) }]
+  while waiting.pop() is some(Search { at, end, piece }) {
     // A piece can be as large as the tree, so only a few may wait, whatever the tree's shape.
-    invariant waiting.size <= 64
+    invariant waiting.size <= halvings(@nodes.size) + 1
+    invariant every depth, search in waiting {
+      depth + halvings(search.size()) <= halvings(@nodes.size)
+    }
 
-    invariant every (start, _) in waiting { end_of_tree(@nodes, start) <= @nodes.size }
-    decreases waiting.sum(((start, _)) => end_of_tree(@nodes, start) - start)
+    invariant every search in waiting {
+      search.end == end_of_tree(@nodes, search.at) and search.end <= @nodes.size
+    }
+
+    decreases waiting.sum(search => search.size())
     invariant every spot: Spot {
       is_solid_in_any(@nodes, waiting, spot) == (area.has(spot) and is_solid_at(@nodes, 0, spot))
     }
@@ -164,15 +191,23 @@ pub fn Tree.has_solid_in(self, area: Area) -> Bool {
       :empty => {}
       :solid => return true
       :split(plane) => {
-        // A solid of many faces has an empty leaf at each, whose pieces would pile up in memory.
+        // A solid of many faces has an empty leaf at each, which isn't worth a cut.
         (back, front) = (at + 1, @fronts[at])
+        var later: Search? = none, sooner: Search? = none
         if @nodes[front] is not :empty and piece.in_front_of(plane) is some(part) {
-          waiting.push((front, part))
+          later = Search { at: front, end, piece: part }
         }
 
         if @nodes[back] is not :empty and piece.behind(plane) is some(part) {
-          waiting.push((back, part))
+          sooner = Search { at: back, end: front, piece: part }
         }
+
+        // The smaller side goes first, so each piece that's left waiting halves the tree.
+        if front - back > end - front { swap(edit later, edit sooner) }
+        proof smaller_has_fewer_halvings(max(front - back, end - front), end - at)
+        proof smaller_has_fewer_halvings(min(front - back, end - front), (end - at) / 2)
+        if take later is some(search) { waiting.push(search) }
+        if take sooner is some(search) { waiting.push(search) }
       }
     }
   }
