@@ -120,6 +120,14 @@ test "by default, make plays the whole route and keeps the way that the player f
   })
 }
 
+test "a route whose lines end in CR alone is played" with scenarios {
+  with_tool(() => {
+    write_file("old_route", foundry_route.replace("\n", "\r"))
+    expect run_command("make level old_route --tick 1590 --start 1200,256,0 -o out")
+      == run_command("make level route --tick 1590 --start 1200,256,0 -o out")
+  })
+}
+
 test "make refuses a bad start or a bad input, and leaves the output as it was" with scenarios {
   with_tool(() => {
     write_file("out", "old")
