@@ -1,4 +1,5 @@
 // Splits the text files, a level's source and a route, into lines of words.
+import random
 
 // A line that has at least one word, not counting a comment.
 pub data Line { number: Size, words: List<Str> }
@@ -33,4 +34,17 @@ pub fn Line.int(self, word: Str, low: Int, high: Int) -> Int {
 test "comments, blank lines and a byte-order mark are skipped" {
   found = of("\u{feff}a  b # c\r\n\n# d\n\te")
   expect found.map(line => "{line.number}:{line.words.join("+")}") == ["1:a+b", "4:e"]
+}
+
+test "each line keeps its words and its number, however the lines end" (seed: u64) {
+  var rng = random.new(seed), text = "", expected = List<Text>()
+  for number in 1..=8 {
+    has_words = rng.chance(0.7)
+    if has_words { expected.push("{number}:a+b") }
+    text.add(if has_words { "a b" } else { " " })
+    text.add(["", "#", " # c # d"][rng.below(3)])
+    text.add(["\n", "\r\n", "\r"][rng.below(3)])
+  }
+
+  expect of(text).map(line => "{line.number}:{line.words.join("+")}") == expected
 }
