@@ -48,7 +48,8 @@ Goals, counts and ticks are at least 1. Names are unique, and are made of ASCII 
 
 ## A level's source
 This is the text that `practice build` turns into a level file. Indentation and blank lines mean
-nothing, and `#` begins a comment. A point is written `X,Y,Z`. demo/foundry.txt is an example.
+nothing, and `#` begins a comment. A line ends with LF, CR LF or CR. A point is written `X,Y,Z`.
+demo/foundry.txt is an example.
 
 | Line | Meaning |
 |-|-|
@@ -63,6 +64,7 @@ nothing, and `#` begins a comment. A point is written `X,Y,Z`. demo/foundry.txt 
 | `pending DELAY TICKS` | An event that's pending as the level begins |
 
 ## A route
-A route is text too. Each line is `TICK NAME`, and says that the player touched that trigger, switch
-or pickup on that tick. Ticks go from 0 to 4294967295, and never back. They count from the beginning
-of the level that the route is used with, even if that's a practice level.
+A route is text too, with the same comments and line endings. Each line is `TICK NAME`, and says
+that the player touched that trigger, switch or pickup on that tick. Ticks go from 0 to 4294967295,
+and never back. They count from the beginning of the level that the route is used with, even if
+that's a practice level.

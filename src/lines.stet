@@ -10,9 +10,11 @@ pub BadLine is Shown {
   fn text(self) -> Text { "line {@number}: {@reason}" }
 }
 
+// A line ends with LF, CR LF or CR alone, which `lines` doesn't split at.
 pub fn of(text: Str) -> List<Line> {
   var found = List<Line>()
-  for index, line in text.trim_prefix("\u{feff}").lines() {
+  all_lines = text.trim_prefix("\u{feff}").lines().flat_map(part => part.split('\r').list())
+  for index, line in all_lines {
     (content, _) = line.cut('#')
     words = content.words().list()
     if not words.is_empty() { found.push(Line { number: index + 1, words }) }
