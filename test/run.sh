@@ -35,6 +35,13 @@ ln -s foundry.lvl link.lvl
 expect_exit 2 "$PROGRAM" make foundry.lvl "$demo/route.txt" --start 64,64,0 -o link.lvl
 expect_text err 'is an input'
 
+make_jump() { "$PROGRAM" make foundry.lvl "$demo/route.txt" --tick 1590 --start 1200,256,0 "$@"; }
+
+# The explanation goes to standard output, so the level can't.
+expect_exit 2 make_jump -o /dev/stdout
+expect_text err 'is standard output'
+test ! -s out
+
 expect_exit 2 "$PROGRAM" build missing -o never.lvl
 expect_text err 'no such file or folder'
 
