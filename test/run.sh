@@ -37,10 +37,25 @@ expect_text err 'is an input'
 
 make_jump() { "$PROGRAM" make foundry.lvl "$demo/route.txt" --tick 1590 --start 1200,256,0 "$@"; }
 
-# The explanation goes to standard output, so the level can't.
-expect_exit 2 make_jump -o /dev/stdout
-expect_text err 'is standard output'
-test ! -s out
+# The explanation goes to standard output, so the level can't, by any name, in a file or a pipe.
+ln -s /dev/stdout to_stdout
+ln -s out to_out
+ln out also_out
+for name in /dev/stdout /dev/fd/1 to_stdout out to_out also_out; do
+  expect_exit 2 make_jump -o $name
+  expect_text err 'is standard output'
+  test ! -s out
+done
+
+for name in /dev/stdout /dev/fd/1 to_stdout; do
+  { make_jump -o $name 2> err || echo "exit code $?"; } | cat > out
+  test "$(cat out)" = 'exit code 2'
+  expect_text err 'is standard output'
+done
+
+# Both may be thrown away, and `build` prints nothing, so it can write to a pipe.
+make_jump -o /dev/null > /dev/null
+"$PROGRAM" build "$demo/foundry.txt" -o /dev/stdout | cmp - foundry.lvl
 
 expect_exit 2 "$PROGRAM" build missing -o never.lvl
 expect_text err 'no such file or folder'
