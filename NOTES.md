@@ -25,5 +25,6 @@ FORMAT.md has the game's own rules and the layout of each file.
 - `build` refuses a blocked start, as `make` does.
 - The explanation lists how the two levels differ, so a door that opened and closed again isn't in it.
   Each row names the last thing that changed the object, and the route's line that led to that.
-- `--out` replaces a file that's there, unless it's one of the inputs.
+- `--out` replaces a file that's there, unless it's one of the inputs. `make` also refuses the file
+  or pipe that its standard output goes to.
 - The level is saved before the explanation is printed, so it's kept even if printing fails.

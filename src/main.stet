@@ -111,6 +111,7 @@ fn make(level_path: Path, route_path: Path, options: MakeOptions) {
   out = options.out.path()
   refuse_to_overwrite(level_path, out)
   refuse_to_overwrite(route_path, out)
+  refuse_standard_output(out)
 
   file = read(level_path)
   original = level_file.decode(file) catch e { fail Failure.bad_input("{level_path}: {e}") }
@@ -189,6 +190,19 @@ fn refuse_to_overwrite(input: Path, out: Path) {
   is_same = io.is_same_file(input, out) catch e { fail Failure.bad_input(e.unquoted()) }
   if is_same {
     fail Failure.bad_input("{input} is an input, so --out can't replace it")
+  }
+}
+
+// The explanation would damage a level that shared its file or pipe. A device, such as /dev/null,
+// keeps neither.
+fn refuse_standard_output(out: Path) {
+  found = io.stat(out) catch e { fail Failure.bad_input(e.unquoted()) }
+  if found is not some(target) or target.kind is :char_device { return }
+  is_same = io.is_same_file("/dev/stdout", out) catch e { fail Failure.bad_input(e.unquoted()) }
+  if is_same {
+    fail Failure.bad_input(
+      "{out} is standard output, where the explanation goes, so it can't be --out"
+    )
   }
 }
 
