@@ -5,6 +5,9 @@
 - Is a closed door a wall? We say that it is, and judge it as the route leaves it.
 - Should a route be checked for whether a player could really run it? We don't, since the game has
   no rules for movement. A touch behind a closed door is taken on trust.
+- Should a start be refused if it's in an open door that's about to close? We allow it, with a note.
+- Should a level be refused if an event has more ticks left than its delay takes? We allow it. A
+  signal that comes due on the same tick joins that event, so the delay fires once.
 
 ## Rules that must always hold
 1. My practice level has the original's geometry, byte for byte.

@@ -7,7 +7,7 @@ touches on a tick. All agreed. 4,000 damaged levels with right checksums, and tw
 generated tests, gave no panic. Also pipes, links, devices, a full disk, odd names, encodings and
 line endings, the largest numbers, and trees of many planes that cross the player's box.
 
-### Bugs
+### Bugs, all since fixed
 1. **A small level can use up all memory.** Its source is `plane 30000,0,0 D` for D from 400000
    down by ones, 10,000 times, then `empty`, and then a floor (`plane 0,0,1 0`, `solid`, `empty`)
    in front of each. `make --start 0,0,0` should need a few MB for this 240 KB level. It took 8.6 GB
@@ -26,7 +26,8 @@ line endings, the largest numbers, and trees of many planes that cross the playe
   so it would take 4 minutes to the largest tick. The demo takes 2 s to get there, and a real run is
   far shorter. Skipping whole cycles would help some levels, and needs new proofs of the game.
 - **Judging a start takes time that grows with the square of the planes that cross the box.** A ball
-  of 20,000 faces that fits inside it took 6 s. Standing on a boulder of 200,000 faces took 2 s.
+  of 20,000 faces that fits inside it takes 5 s, and bug 1's level with 60,000 planes takes 54 s.
+  Standing on a boulder of 200,000 faces takes under 2 s, so a real level is unlikely to be slow.
 - **A start in an open door is allowed, even if it closes on the next tick.** With the demo, the route
   `5 shutter_button`, `--tick 304` and `--start 1800,256,96`, there's only a note that the door "is
   open for now". It could be refused instead.
