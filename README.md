@@ -37,9 +37,10 @@ couldn't be written.
 **The files**
 - `make` plays the route that it read on the level that it read, to the `--tick` that was given or
   else the last touch. It saves the `--start` and `--facing` that were given, in the `--out` file.
-- Each line of a route becomes one touch, with that line's tick and object. Splitting the text into
-  lines and words is only tested.
-- The file that `make` saves has the geometry of the file that it read, byte for byte.
+- If a route is accepted, each of its lines becomes one touch, with that line's tick and object.
+  Splitting the text into lines and words is only tested.
+- The file that `make` saves has the geometry of the file that it read, byte for byte. That it has
+  the same objects and links is only tested.
 - The start, states and events are saved in bytes that read back as the same ones, and the states
   and events are ones that the level can have. Finding those bytes in the file, and its checksum,
   are only tested.
@@ -69,17 +70,23 @@ couldn't be written.
   all of it from the original (src/resume.stet). That the files are the same too is only tested, and
   so is a cut between two touches on one tick.
 
-The proofs are about runs that finish. Apart from judging the start, they don't rule out a panic:
-indexes, sums and a few preconditions are checked at run time.
+The proofs are about runs that finish, and don't limit time or memory. Apart from judging the start,
+they don't rule out a panic: indexes, sums and a few preconditions are checked at run time.
 
 ## What's only tested
 - That the rules in src/rules.stet are FORMAT.md's. The game is compared with a second model, on
   random levels and on random races between counters and delays, and with cases worked by hand.
 - Reading and writing a level file's tree and objects, and refusing damaged files. The proofs about
   walls and play start from the level as it was read.
+- That a good level or route is accepted.
 - Reading a level's source and the options' text, `show`, the messages and the exit codes.
 - The explanation accounts for every changed state and event, and names what caused each.
-- A crash or a failing disk leaves the old output or the whole new one.
+- A crash or a failing disk leaves the old output or the whole new one, and `make` won't put the
+  level and the explanation in the same file or pipe.
 
-A level with 200,000 planes, objects and touches takes under a second. Time grows with the events
-that go off, at some 20 million a second, so a looping delay and a huge `--tick` can take minutes.
+## Speed
+A level with 200,000 planes, objects and touches usually takes under a second. Two things can make it
+take minutes:
+- A looping delay and a huge `--tick`, since some 20 million events go off in a second.
+- Tens of thousands of planes that all pass through the player's box. Time grows at least with the
+  square of their number, and 20,000 take a few seconds.
