@@ -207,5 +207,4 @@ proof fn untilted_is_within(aim: Vector, a: Vector, b: Vector, c: Vector) {
   tilt_breaks_ties(aim, a, b, c)
   tilt_breaks_ties(aim, a, c, b)
   tilt_breaks_ties(aim, b, c, a)
-  det_alternates(tilted(aim), a, b)
 }
