@@ -21,7 +21,7 @@ line endings, the largest numbers, and trees of many planes that cross the playe
    the checksum is wrong. So it does through a pipe. `make … -o x > x` exited with 0 and lost the
    explanation (rule 6).
 
-### For the owner to decide
+### Put to the owner, who has since decided that each stays as it is
 - **A looping delay is played one event at a time.** A 1-tick loop took 11 s to `--tick 200000000`,
   so it would take 4 minutes to the largest tick. The demo takes 2 s to get there, and a real run is
   far shorter. Skipping whole cycles would help some levels, and needs new proofs of the game.
