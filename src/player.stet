@@ -4,8 +4,9 @@ import ./level { Level, Object, Status }
 
 const half_width = 16
 const height = 56
+const lowest = i32.min_value()
 
-pub type Blocked = wall(box: Area) | door(box: Area, name: Text) | edge_of_world
+pub type Blocked = wall(box: Area) | door(box: Area, name: Text) | edge_of_world | no_floor
 
 pub Blocked is Shown {
   fn text(self) -> Text {
@@ -14,6 +15,7 @@ pub Blocked is Shown {
       :door(box, name) =>
         "the player's box, from {box.low} to {box.high}, would be inside the closed door {name}"
       :edge_of_world => "the player's box would reach past the game's coordinates"
+      :no_floor => "there's no floor under the player"
     }
   }
 }
@@ -41,6 +43,8 @@ pub fn place(feet: Point, played: Level, statuses: [Status]) -> Area fails Block
     every box: Area { not is_player_at(box, feet) }
   }
 
+  claim never fails :no_floor
+
   // No part of the player is in a door that isn't open.
   claim if succeeds {
     every id, object in played.objects {
@@ -52,20 +56,66 @@ pub fn place(feet: Point, played: Level, statuses: [Status]) -> Area fails Block
 
   box = box_at(feet) else fail :edge_of_world
   if played.tree.has_solid_in(box) { fail :wall(box) }
-  for id, object in played.objects {
-    if object.kind is :door(area) and statuses[id] is not :on and area.overlaps(box) {
-      spec shared = Point {
-        x: max(area.low.x, box.low.x),
-        y: max(area.low.y, box.low.y),
-        z: max(area.low.z, box.low.z),
-      }
-
-      prove has_cell(area, shared) and has_cell(box, shared)
-      fail :door(box, object.name)
-    }
+  if shut_door_in(box, played.objects, statuses) is some(id) {
+    fail :door(box, played.objects[id].name)
   }
 
   box
+}
+
+// Returns where the feet come to rest, when the player drops straight down from here by whole
+// units.
+pub fn drop(feet: Point, played: Level, statuses: [Status]) -> Point fails Blocked {
+  require statuses.size == played.objects.size
+
+  // Each step tests all the space that the box passes through, so nothing is too thin to stop it.
+  // Steps double until one is blocked, and then halve. So the longest drop takes some 64 of them,
+  // and a short one never looks at what's far below.
+  var box = place(feet, played, statuses), step = 1, is_closing_in = false
+  while box.low.z > lowest {
+    z = i32(max(box.low.z - step, lowest))
+    swept = Area { low: Point { ..box.low, z }, high: Point { ..box.high, z: box.high.z - 1 } }
+    if is_clear(swept, played, statuses) {
+      box = Area { low: swept.low, high: Point { ..box.high, z: z + height } }
+    } else if step == 1 {
+      return Point { ..feet, z: box.low.z }
+    } else {
+      is_closing_in = true
+    }
+
+    step = if is_closing_in { step.ceil_div(2) } else { step * 2 }
+  }
+
+  fail :no_floor
+}
+
+fn is_clear(space: Area, played: Level, statuses: [Status]) -> Bool {
+  shut_door_in(space, played.objects, statuses) is none and not played.tree.has_solid_in(space)
+}
+
+// Returns the first door that isn't open, and that has some of the space in it.
+fn shut_door_in(space: Area, objects: [Object], statuses: [Status]) -> Size? {
+  proved require statuses.size == objects.size
+  claim if result is some(id) {
+    id < objects.size and is_shut_on(space, objects[id], statuses.get(id))
+  } else {
+    every id, object in objects { not is_shut_on(space, object, statuses.get(id)) }
+  }
+
+  for id, object in objects {
+    if object.kind is :door(area) and statuses[id] is not :on and area.overlaps(space) {
+      spec shared = Point {
+        x: max(area.low.x, space.low.x),
+        y: max(area.low.y, space.low.y),
+        z: max(area.low.z, space.low.z),
+      }
+
+      prove has_cell(area, shared) and has_cell(space, shared)
+      return id
+    }
+  }
+
+  none
 }
 
 // Whether the player's box fits the coordinates, and shares no volume with a wall or a closed door.

@@ -1,3 +1,4 @@
+import random { Rng }
 import ./source
 
 const foundry: Str = embed "../demo/foundry.txt"
@@ -39,4 +40,91 @@ test "a box can't wrap around the coordinates" {
   expect try_start(i32.max_value(), 0, 0) fails :edge_of_world
   expect try_start(0, i32.min_value(), 0) fails :edge_of_world
   expect try_start(0, 0, i32.max_value()) fails :edge_of_world
+}
+
+// ## Dropping
+
+fn level_of(text: Str) -> Level {
+  source.parse("{text}\nstart 0,0,0 facing 0") catch e { panic("{e}") }
+}
+
+// Returns the height at which the feet come to rest.
+fn landing(played: Level, x: i32, y: i32, z: i32) -> Int {
+  landed = drop(Point { x, y, z }, played, played.opening.statuses)
+  expect landed.x == x and landed.y == y
+  landed.z
+}
+
+test "the player lands on the ramp, on its lip or in the pit" {
+  demo = source.parse(foundry)
+  expect landing(demo, 1484, 256, each(110, 111, 112, 300, 328)) == 110
+  expect landing(demo, 1551, 256, 300) == 128
+  expect landing(demo, 1552, 256, 300) == -256
+}
+
+test "a drop has to begin where there's room" {
+  demo = source.parse(foundry)
+  expect landing(demo, 1484, 256, each(109, 329)) fails Blocked.wall(_)
+  expect landing(demo, 1376, 256, 300) fails Blocked.door(_, "crusher")
+  expect landing(demo, 64, 64, i32.max_value()) fails Blocked.edge_of_world
+}
+
+test "the thinnest sheet or closed door stops the longest drop, and an open door doesn't" {
+  top = i32.max_value() - 56
+  sheet = "plane 0,0,32767 -32768\nempty\nplane 0,0,32767 -32767\nsolid\nempty"
+  expect landing(level_of(sheet), 0, 0, top) == -1
+
+  hatch = "{sheet}\ndoor hatch 15,15,6 16,16,7\ndoor beside 16,0,50 17,1,51"
+  expect landing(level_of(hatch), 0, 0, top) == 7
+  expect landing(level_of("{hatch}\nstate hatch open"), 0, 0, top) == -1
+}
+
+test "there's no floor if the feet reach the lowest coordinate" {
+  z = each(i32.max_value() - 56, 0, lowest + 1)
+  expect landing(level_of("plane 0,0,1 {lowest + 1}\nsolid\nempty"), 0, 0, z) == lowest + 1
+  expect landing(level_of("plane 0,0,1 {lowest}\nsolid\nempty"), 0, 0, z) fails Blocked.no_floor
+  expect landing(level_of("empty"), 0, 0, each(z, lowest)) fails Blocked.no_floor
+}
+
+// Slanted slabs and small doors, many of them thin, over a floor.
+fn random_shaft(edit rng: Rng) -> Level {
+  var text = "plane 0,0,1 -300\nsolid\n"
+  slabs = rng.below(4)
+  for _ in 0..slabs {
+    normal = "{rng.between(-3, 3)},{rng.between(-3, 3)},{rng.between(1, 9)}"
+    offset = rng.between(-900, 900)
+    edge = "{rng.between(1, 3)},{rng.between(-3, 3)},{rng.between(-1, 1)} {rng.between(-60, 60)}"
+    text.add("plane {edge}\nplane {normal} {offset}\nempty\n")
+    text.add("plane {normal} {offset + rng.below(4)}\nsolid\nempty\n")
+  }
+
+  text.add("empty\n")
+  for id in 0..rng.below(4) {
+    (x, z) = (rng.between(-40, 40), rng.between(-300, 300))
+    text.add("door d{id} {x},0,{z} {x + 9},9,{z + rng.between(1, 3)}\n")
+    if rng.chance(0.3) { text.add("state d{id} open\n") }
+  }
+
+  level_of(text)
+}
+
+fn landing_by_units(played: Level, x: i32, y: i32, from: i32) -> Int {
+  _ = place(Point { x, y, z: from }, played, played.opening.statuses)
+  var z = from
+  loop {
+    _ = place(Point { x, y, z: z - 1 }, played, played.opening.statuses) catch _ { return z }
+    z -= 1
+  }
+}
+
+test "a drop ends where dropping a unit at a time does" (seed: u64) {
+  var rng = random.new(seed)
+  shaft = random_shaft(edit rng)
+  (x, y, z) = (i32(rng.between(-20, 20)), i32(rng.between(-20, 20)), i32(rng.between(-310, 400)))
+  expected = landing_by_units(shaft, x, y, z) catch blocked {
+    expect landing(shaft, x, y, z) fails refusal and refusal == blocked
+    return
+  }
+
+  expect landing(shaft, x, y, z) == expected
 }
