@@ -26,6 +26,9 @@ with more rows between:
 
 - `--start X,Y,Z` is the middle of the player's feet. The player's box is 32 by 32, and 56 high. It
   may touch a wall or a closed door, but not overlap one.
+- `--floor` drops the player straight down from there, by whole units, until one more would put the
+  box in a wall, or in a door that's closed at that tick. Nothing is touched on the way. The given
+  point has to be clear, and a start with no floor under it is refused.
 - `--tick N` begins the level just after all that happens on that tick, and leaves out later touches.
   So one route serves for every part of a run. It's the tick of the last touch by default.
 - `--facing DEGREES` turns the player, who otherwise faces as in the original.

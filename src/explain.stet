@@ -24,7 +24,8 @@ fn start_rows(original: Level, made: Practice) -> List<Row> {
   (was, now) = (original.opening.start, made.opening.start)
   var rows = List<Row>()
   if was.position != now.position {
-    rows.push(["start", "{was.position} -> {now.position}", "as you asked"])
+    why = if now.position == made.asked { "as you asked" } else { "dropped from {made.asked}" }
+    rows.push(["start", "{was.position} -> {now.position}", why])
   }
 
   if was.facing != now.facing {

@@ -21,6 +21,7 @@ type Command =
 
 data MakeOptions {
   start: Point,      // where the middle of the player's feet will be
+  floor: Bool,       // drop straight down from there, to stand on the first wall or closed door
   facing: Degrees?,  // which way the player will face; by default, as in the level
   tick: Tick?,       // how far into the route to begin; by default, at its last touch
   out: cli.File,     // the practice level to write
@@ -84,26 +85,27 @@ fn make(level_path: Path, route_path: Path, options: MakeOptions) {
 
   // It's what `practice.make` made, goes where it was asked for, and never goes over an input.
   claim before io.save(to, saved, _) {
-    any practice.make(_, _, _, _) returned made { saved == made.file }
+    any practice.make(_, _, _, _, _) returned made { saved == made.file }
       and to == options.out.path()
       and io.is_same_file(level_path, to) returned false
       and io.is_same_file(route_path, to) returned false
   }
 
   // What's played is the route that was read, on the level that was read, as the options ask.
-  claim before practice.make(original, taken, tick, start) {
+  claim before practice.make(original, taken, tick, start, on_floor) {
     is_level_in(level_path, original)
       and is_route_in(route_path, original.level.objects, taken)
       and tick == (options.tick else taken.end())
       and start.position == options.start
       and start.facing == (options.facing else original.level.opening.start.facing)
+      and on_floor == options.floor
   }
 
   // The start is only refused by `practice.make`. Success means that the level was saved and
   // explained.
   claim if fails :start_refused(_) { practice.make failed _ }
   claim if succeeds {
-    io.save returned _ and any practice.make(original, _, _, _) returned made {
+    io.save returned _ and any practice.make(original, _, _, _, _) returned made {
       io.printed() == explain.text(original.level, made)
     }
   }
@@ -122,7 +124,8 @@ fn make(level_path: Path, route_path: Path, options: MakeOptions) {
 
   facing = options.facing else original.level.opening.start.facing
   start = Start { position: options.start, facing }
-  made = practice.make(original, taken, options.tick else taken.end(), start) catch e {
+  tick = options.tick else taken.end()
+  made = practice.make(original, taken, tick, start, options.floor) catch e {
     fail Failure.start_refused("can't start at {start.position}: {e}")
   }
 

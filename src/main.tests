@@ -158,3 +158,87 @@ test "make never replaces its inputs" with scenarios {
 test "whatever fails, make writes a whole level or nothing" with scenarios {
   with_tool(() => check_all_or_nothing("make level route --start 64,64,0 -o out"))
 }
+
+// ## The floor
+
+const yard = """
+  # No ground at all west of x = 0. A floor east of it, and a ramp from x = 400.
+  plane 1,0,0 0
+    empty
+  plane 0,0,1 0
+    solid
+  plane -1,0,2 -400
+    solid
+  empty
+
+  pickup key 20,200,0 40,220,20
+  switch panel 60,200,32 80,220,64 needs key
+    open hatch
+    fire timer
+  delay timer 50
+    close hatch
+  door hatch 100,0,100 200,100,101
+  trigger mat 100,0,0 200,100,8 once
+
+  start 50,50,0 facing 0
+  """
+
+// Runs a test's commands on a machine that has the `yard` level and a route through it, `run`.
+fn in_yard(scene: fn()) {
+  with_tool(() => {
+    write_file("yard.txt", yard)
+    write_file("run", "10 panel\n20 key\n100 panel\n300 panel\n")
+    expect run_command("build yard.txt -o yard") == CommandResult {}
+    scene()
+  })
+}
+
+test "--floor drops through an open door, and the notes are about the landing place"
+    with scenarios {
+  in_yard(() => {
+    expect run_command("make yard run --tick 149 --start 150,50,90 --floor -o dropped")
+      == CommandResult {
+        stdout: """
+          The practice level begins at tick 149 of the route.
+
+          start         50,50,0 -> 150,50,0   dropped from 150,50,90
+          pickup key    in place -> taken     touched on tick 20 (route line 2)
+          switch panel  off -> on             touched on tick 100 (route line 3)
+          door hatch    closed -> open        by panel on tick 100 (route line 3)
+          delay timer   started, 1 tick left  by panel on tick 100 (route line 3)
+
+          Note: route line 1 did nothing, since panel needs key.
+          Note: left out 1 touch after tick 149.
+          Note: the player starts in trigger mat, which isn't spent.
+
+          """,
+      }
+
+    _ = run_command("make yard run --tick 149 --start 150,50,0 -o placed")
+    expect read_file_bytes("dropped") is some(file) and read_file_bytes("placed") == file
+  })
+}
+
+test "--floor changes nothing for a start that's on the floor, or blocked" with scenarios {
+  in_yard(() => {
+    command =
+      "make yard run --tick 150 --start {each("150,50,101", "150,50,90", "501,50,58")} -o out"
+    expect run_command("{command} --floor") == run_command(command)
+  })
+}
+
+test "a drop onto the level's own start isn't a change" with scenarios {
+  in_yard(() => {
+    expect run_command("make yard run --tick 0 --start 50,50,9 --floor -o out").stdout
+      .contains("Nothing had to change.")
+    expect read_file_bytes("out") == read_file_bytes("yard")
+  })
+}
+
+test "--floor refuses a start that has nothing under it" with scenarios {
+  in_yard(() => {
+    expect run_command("make yard run --start -16,50,300 --floor -o out")
+      == failed(1, "can't start at -16,50,300: there's no floor under the player")
+    expect read_file_bytes("out") is none
+  })
+}

@@ -67,6 +67,11 @@ pub fn place(feet: Point, played: Level, statuses: [Status]) -> Area fails Block
 // units.
 pub fn drop(feet: Point, played: Level, statuses: [Status]) -> Point fails Blocked {
   require statuses.size == played.objects.size
+  claim terminates
+  claim if succeeds { lands_at(result, feet, played, statuses) }
+  claim succeeds == can_drop(feet, played, statuses)
+  claim (fails :no_floor)
+    == (has_room(feet, played, statuses) and not can_drop(feet, played, statuses))
 
   // Each step tests all the space that the box passes through, so nothing is too thin to stop it.
   // Steps double until one is blocked, and then halve. So the longest drop takes some 64 of them,
@@ -125,6 +130,25 @@ pub spec fn has_room(feet: Point, played: Level, statuses: [Status]) -> Bool {
       and not played.tree.fills_some_of(box)
       and every id, object in played.objects { not is_shut_on(box, object, statuses.get(id)) }
   }
+}
+
+// Whether there's room at every height from `feet` straight down to `landing`, and none below that.
+pub spec fn lands_at(landing: Point, feet: Point, played: Level, statuses: [Status]) -> Bool {
+  landing.x == feet.x
+    and landing.y == feet.y
+    and lowest < landing.z <= feet.z
+    and has_room_down_to(landing.z, feet, played, statuses)
+    and not has_room(Point { ..feet, z: landing.z - 1 }, played, statuses)
+}
+
+spec fn has_room_down_to(bottom: i32, feet: Point, played: Level, statuses: [Status]) -> Bool {
+  every z: i32 {
+    if bottom <= z <= feet.z { has_room(Point { ..feet, z }, played, statuses) }
+  }
+}
+
+pub spec fn can_drop(feet: Point, played: Level, statuses: [Status]) -> Bool {
+  any landing: Point { lands_at(landing, feet, played, statuses) }
 }
 
 // Whether the object is a door that isn't open, and that has some of the box in it.

@@ -1,6 +1,6 @@
 // Makes a practice level: plays a route up to a tick, and saves how things then stand.
 import ./game { Game, NoEffect, Tick }
-import ./geometry { Area }
+import ./geometry { Area, Point }
 import ./history
 import ./level { Level, Opening, Start }
 import ./level_file { LevelFile }
@@ -15,10 +15,22 @@ pub data Run {
   left_out: Size,  // How many touches come after the last tick that was played.
 }
 
-pub data Practice { file: List<u8>, opening: Opening, player_box: Area, run: Run }
+pub data Practice {
+  file: List<u8>,
+  opening: Opening,
+  asked: Point,  // The start that was asked for, before any drop to the floor.
+  player_box: Area,
+  run: Run,
+}
 
 // The practice level begins after all that happens on `tick`.
-pub fn make(original: LevelFile, taken: Route, tick: Tick, start: Start) -> Practice {
+pub fn make(
+  original: LevelFile,
+  taken: Route,
+  tick: Tick,
+  start: Start,
+  on_floor: Bool = false,
+) -> Practice {
   claim if succeeds {
     level_file.is_file_of(result.file, original.fixed_bytes, result.opening)
   }
@@ -49,14 +61,27 @@ pub fn make(original: LevelFile, taken: Route, tick: Tick, start: Start) -> Prac
       and level.are_events_of(original.level.objects, result.opening.pending)
   }
 
-  // A start is accepted just if there's room for the player, with the doors as the rules leave
-  // them.
-  claim succeeds == player.has_room(start.position, original.level, outcome.statuses)
+  // A start is accepted just if there's room for the player, and any floor that was asked for, with
+  // the doors as the rules leave them.
+  claim succeeds
+    == if on_floor {
+      player.can_drop(start.position, original.level, outcome.statuses)
+    } else {
+      player.has_room(start.position, original.level, outcome.statuses)
+    }
 
-  // The start is the one that was asked for, and is judged with the doors as they're saved.
+  // The start is the one that was asked for, or the first floor under it, and is judged with the
+  // doors as they're saved.
   claim if succeeds {
-    result.opening.start == start
-      and result.player_box == player.place(start.position, original.level, result.opening.statuses)
+    Opening { start: saved, statuses, .. } = result.opening
+    result.asked == start.position
+      and saved.facing == start.facing
+      and result.player_box == player.place(saved.position, original.level, statuses)
+      and if on_floor {
+        player.lands_at(saved.position, start.position, original.level, statuses)
+      } else {
+        saved.position == start.position
+      }
   }
 
   // What was spent in the original is spent in the practice level.
@@ -90,9 +115,11 @@ pub fn make(original: LevelFile, taken: Route, tick: Tick, start: Start) -> Prac
   }
 
   run = play(original.level, taken, tick)
-  opening = run.game.snapshot(start)
-  player_box = player.place(start.position, original.level, opening.statuses)
-  Practice { file: original.with_opening(opening), opening, player_box, run }
+  asked = start.position
+  position = if on_floor { player.drop(asked, original.level, run.game.statuses) } else { asked }
+  opening = run.game.snapshot(Start { ..start, position })
+  player_box = player.place(position, original.level, opening.statuses)
+  Practice { file: original.with_opening(opening), opening, asked, player_box, run }
 }
 
 spec fn keeps_pending(played: Level, current: Game) -> Bool {
