@@ -73,7 +73,7 @@ pub spec fn accounts_for_touches(
   }
 }
 
-spec fn is_once(object: Object) -> Bool {
+pub spec fn is_once(object: Object) -> Bool {
   object.kind is :pickup(_)
     or (object.kind is :trigger(sensor) | :switch(sensor) and sensor.is_once)
 }
