@@ -68,3 +68,21 @@ A route is text too, with the same comments and line endings. Each line is `TICK
 that the player touched that trigger, switch or pickup on that tick. Ticks go from 0 to 4294967295,
 and never back. They count from the beginning of the level that the route is used with, even if
 that's a practice level.
+
+## Splits
+This is the text that tells `practice pack` which levels to make. It has a route's comments and line
+endings, and at least one split. Each line is a split, in any order of time:
+
+    NAME WHEN X,Y,Z [floor] [facing DEGREES]
+
+NAME is spelled like an object's name, and no two may match, even ignoring case. The point, `floor`
+and `facing` mean what `make`'s `--start`, `--floor` and `--facing` do. WHEN gives the `--tick`:
+
+| WHEN | The tick |
+|-|-|
+| `tick N` | N |
+| `after OBJECT` | That of the route's first touch of the object |
+| `N before OBJECT` | N ticks earlier than that. N is at least 1, and the tick can't be before 0 |
+
+`OBJECT:2` means its second touch, and so on from 1. A touch that did nothing, because the object
+was spent or needed a pickup, isn't counted.

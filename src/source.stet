@@ -132,7 +132,7 @@ fn area(line: Line, low_word: Str, high_word: Str) -> Area {
   Area { low, high }
 }
 
-fn point(line: Line, word: Str) -> Point {
+pub fn point(line: Line, word: Str) -> Point {
   Point.read(word) else fail line.error("`{word}` isn't a point, such as 128,-64,0")
 }
 
