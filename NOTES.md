@@ -38,6 +38,8 @@ FORMAT.md has the game's own rules and the layout of each file.
 - `--out` replaces a file that's there, unless it's one of the inputs. `make` also refuses the file
   or pipe that its standard output goes to.
 - `pack` refuses those too, as its folder or as any of its levels.
+- `pack` doesn't write through a symbolic link that has a level's name. One that leads out of the
+  folder is bad input, and any other can't be written.
 - In a split, `floor` comes before `facing`.
 - `pack` saves its levels in the order given, and stops at the first that can't be written.
 - Levels are saved before the explanation is printed, so they're kept even if printing fails.

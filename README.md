@@ -36,6 +36,21 @@ with more rows between:
 The exit code is 1 for a start that's refused, 2 for a bad command line or input, and 3 if output
 couldn't be written.
 
+## A pack of levels
+`pack LEVEL ROUTE SPLITS --out FOLDER` makes a level for every part of a run. Each line of SPLITS
+has a name, a time and a start. A time can follow the route, so the splits needn't change with it:
+
+    gate     after key_panel        480,256,100   floor
+    valve    200 before south_valve 768,256,0     facing 270
+    ramp     tick 1700              1484,256,300  floor
+
+[FORMAT.md](FORMAT.md#splits) has the details. Each level is saved as FOLDER/NAME.lvl, and is just
+what `make` would write. The folder is created if it's missing, and its other files are left alone.
+Then each level's explanation is printed, under the line `== NAME ==`.
+
+Nothing is written if any split is bad (exit code 2, with the first bad line) or refused (1, with
+every refused split). If writing fails (3), each file is as it was, or is the whole new level.
+
 ## What's proved
 **The files**
 - `make` plays the route that it read on the level that it read, to the `--tick` that was given or

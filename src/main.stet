@@ -8,16 +8,20 @@ import ./geometry { Point }
 import ./level { Degrees, Object, Start }
 import ./level_file { LevelFile }
 import ./listing
+import ./pack
 import ./player
 import ./practice
 import ./route { Route }
 import ./source
+import ./splits
 
 // Rewrites a level to begin partway through a route. FORMAT.md describes the files.
 type Command =
   | make(level: cli.File, route: cli.File, MakeOptions)  // write a practice level
+  // write one for each split
+  | pack(level: cli.File, route: cli.File, splits: cli.File, PackOptions)
   | build(source: cli.File, BuildOptions)  // turn a level's text source into a level file
-  | show(level: cli.File)  // print a level file as text source
+  | show(level: cli.File)                  // print a level file as text source
 
 data MakeOptions {
   start: Point,      // where the middle of the player's feet will be
@@ -25,6 +29,10 @@ data MakeOptions {
   facing: Degrees?,  // which way the player will face; by default, as in the level
   tick: Tick?,       // how far into the route to begin; by default, at its last touch
   out: cli.File,     // the practice level to write
+}
+
+data PackOptions {
+  out: cli.File,  // the folder to write each NAME.lvl in
 }
 
 data BuildOptions {
@@ -39,13 +47,18 @@ MakeOptions is cli.Cli {
   out as "-o --out FILE"
 }
 
+PackOptions is cli.Cli { out as "-o --out FOLDER" }
 BuildOptions is cli.Cli { out as "-o --out FILE" }
 
-// Each case holds the message for the user.
-type Failure = start_refused(Text) | bad_input(Text) | write_failed(Text)
+// Each case holds what to tell the user.
+type Failure =
+  | start_refused(Text)
+  | splits_refused(List<Text>)
+  | bad_input(Text)
+  | write_failed(Text)
 
 // Files are only written by `io.save`, which is all or nothing.
-claim never uses files except [files.read, io.save]
+claim never uses files except [files.read, io.save, io.make_folders]
 
 fn main() -> u8 {
   // `make` gets its files and options from the command line.
@@ -59,6 +72,10 @@ fn main() -> u8 {
   run(command) catch failure {
     return match failure {
       :start_refused(message) => report(1, message)
+      :splits_refused(messages) => {
+        for message in messages { _ = report(1, message) }
+        1
+      }
       :bad_input(message) => report(2, message)
       :write_failed(message) => report(3, message)
     }
@@ -70,6 +87,8 @@ fn main() -> u8 {
 fn run(command: Command) {
   match command {
     :make(level_name, route_name, options) => make(level_name.path(), route_name.path(), options)
+    :pack(level_name, route_name, splits_name, options) =>
+      make_pack(level_name.path(), route_name.path(), splits_name.path(), options.out.path())
     :build(source_name, options) => build(source_name.path(), options.out.path())
     :show(level_name) => show(level_name.path())
   }
@@ -117,10 +136,7 @@ fn make(level_path: Path, route_path: Path, options: MakeOptions) {
 
   file = read(level_path)
   original = level_file.decode(file) catch e { fail Failure.bad_input("{level_path}: {e}") }
-  route_text = read_text(route_path)
-  taken = route.parse(route_text, original.level.objects) catch e {
-    fail Failure.bad_input("{route_path}: {e}")
-  }
+  taken = read_route(route_path, original.level.objects)
 
   facing = options.facing else original.level.opening.start.facing
   start = Start { position: options.start, facing }
@@ -132,6 +148,36 @@ fn make(level_path: Path, route_path: Path, options: MakeOptions) {
   save(out, made.file)
   print(explain.text(original.level, made))
 }
+
+fn make_pack(level_path: Path, route_path: Path, splits_path: Path, folder: Path) {
+  file = read(level_path)
+  original = level_file.decode(file) catch e { fail Failure.bad_input("{level_path}: {e}") }
+  taken = read_route(route_path, original.level.objects)
+  splits_text = read_text(splits_path)
+  wanted = splits.parse(splits_text, original.level, taken) catch e {
+    fail Failure.bad_input("{splits_path}: {e}")
+  }
+
+  for out in [folder] + wanted.map(split => level_in(folder, split.name)) {
+    refuse_to_overwrite(level_path, out)
+    refuse_to_overwrite(route_path, out)
+    refuse_to_overwrite(splits_path, out)
+    refuse_standard_output(out)
+  }
+
+  entries = pack.make(original, taken, wanted) catch e {
+    fail Failure.splits_refused(e.messages.map(message => "{splits_path}: {message}"))
+  }
+
+  io.make_folders(folder) catch e { fail Failure.write_failed(e.unquoted()) }
+  for entry in entries {
+    save(level_in(folder, entry.name), original.with_opening(entry.opening))
+  }
+
+  print(pack.explanation(entries))
+}
+
+fn level_in(folder: Path, name: Str) -> Path { "{folder}/{name}.lvl" }
 
 spec fn is_level_in(path: Path, original: LevelFile) -> Bool {
   any io.read(from, _) returned file { from == path and level_file.decode(file) returned original }
@@ -215,6 +261,11 @@ fn read(path: Path) -> List<u8> {
 
 fn read_text(path: Path) -> Text {
   io.read_text(path) catch e { fail Failure.bad_input(e.unquoted()) }
+}
+
+fn read_route(path: Path, objects: [Object]) -> Route {
+  text = read_text(path)
+  route.parse(text, objects) catch e { fail Failure.bad_input("{path}: {e}") }
 }
 
 fn save(path: Path, file: [u8]) {
