@@ -40,9 +40,13 @@ couldn't be written.
 `pack LEVEL ROUTE SPLITS --out FOLDER` makes a level for every part of a run. Each line of SPLITS
 has a name, a time and a start. A time can follow the route, so the splits needn't change with it:
 
-    gate     after key_panel        480,256,100   floor
-    valve    200 before south_valve 768,256,0     facing 270
-    ramp     tick 1700              1484,256,300  floor
+    gate     after key_panel         480,256,100   floor
+    valve    200 before south_valve  768,256,0     facing 270
+    ramp     tick 1700               1484,256,300  floor
+
+Those are from the demo's splits:
+
+    tmp/main pack tmp/foundry.lvl demo/route.txt demo/splits.txt -o tmp/pack
 
 [FORMAT.md](FORMAT.md#splits) has the details. Each level is saved as FOLDER/NAME.lvl, and is just
 what `make` would write. The folder is created if it's missing, and its other files are left alone.

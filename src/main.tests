@@ -1,7 +1,7 @@
 // These tests run the real main on a simulated machine.
 import random
 import server/scenarios {
-  CommandResult, check_all_or_nothing, read_file_bytes, run_command, write_file,
+  CommandResult, check_all_or_nothing, read_file_bytes, run_command, set_disk_fault, write_file,
 }
 
 const foundry: [u8] = embed "../demo/foundry.txt"
@@ -420,5 +420,27 @@ test "pack never replaces its inputs" with scenarios {
     expect run_command("pack yard run splits -o {input}")
       == failed(2, "{input} is an input, so --out can't replace it")
     expect yard_pack() == before
+  })
+}
+
+test "if the disk fails, pack names the file, and each level is the old one or the new"
+    with scenarios {
+  in_yard(() => {
+    _ = run_pack(yard_splits)
+    new = yard_pack()
+    for name in ["late", "lid", "ramp", "air"] { write_file("pack/{name}.lvl", "old") }
+    set_disk_fault(:error_after(each(0..8)), checks_next_run: false)
+    result = run_command("pack yard run splits -o pack")
+    expect result.exit_code == 3 and result.stdout == ""
+    expect result.stderr.starts_with("practice: pack")
+    for at, file in yard_pack() { expect file == "old".bytes or file == new[at] }
+  })
+}
+
+test "whatever fails, pack replaces a level whole or not at all" with scenarios {
+  in_yard(() => {
+    _ = run_pack(yard_splits)
+    write_file("splits", "lid tick 0 50,50,0")
+    check_all_or_nothing("pack yard run splits -o pack")
   })
 }

@@ -57,6 +57,39 @@ done
 make_jump -o /dev/null > /dev/null
 "$PROGRAM" build "$demo/foundry.txt" -o /dev/stdout | cmp - foundry.lvl
 
+pack() { "$PROGRAM" pack foundry.lvl "$demo/route.txt" "$@"; }
+
+expect_exit 0 pack "$demo/splits.txt" -o packs/foundry
+test "$(cd packs/foundry && echo *)" = 'crusher.lvl gate.lvl ledge.lvl ramp.lvl valve.lvl'
+expect_text out '1484,256,110  dropped from 1484,256,300'
+cmp jump.lvl packs/foundry/crusher.lvl
+
+# A pack that's bad or refused doesn't even get its folder.
+printf 'fine tick 0 64,64,0\nburied tick 0 1484,256,109 floor\n' > refused
+printf 'fine tick 0 64,64,0\nagain after armor:2 64,64,0\n' > bad
+expect_exit 1 pack refused -o never
+expect_exit 2 pack bad -o never
+test ! -e never
+
+# No level goes to standard output, over an input, or through a link to another level.
+printf 'a tick 0 64,64,0\nb tick 40 64,64,0\n' > two
+mkdir same_out same_input leaves linked
+ln out same_out/b.lvl
+ln two same_input/b.lvl
+ln -s ../foundry.lvl leaves/b.lvl
+for folder in same_out same_input leaves; do
+  expect_exit 2 pack two -o $folder
+  test ! -e $folder/a.lvl
+done
+
+expect_exit 2 pack two -o /dev/stdout
+expect_text err 'is standard output'
+ln -s a.lvl linked/b.lvl
+expect_exit 3 pack two -o linked
+expect_text err linked/b.lvl
+expect_exit 0 pack two -o plain
+cmp plain/a.lvl linked/a.lvl
+
 expect_exit 2 "$PROGRAM" build missing -o never.lvl
 expect_text err 'no such file or folder'
 
