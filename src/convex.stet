@@ -21,7 +21,18 @@ data Corner { faces: [Size; 3], scaled: Vector, scale: i128 }
 type Edge = (Size, Size)
 
 // A convex solid that has some volume.
-pub type Piece { faces: List<Face>, corners: List<Corner> }
+pub type Piece {
+  faces: ProofOnly<List<Face>>,  // Every face that it has had, even those that were cut away.
+  pub readonly face_count: Size,
+
+  // Faces by their positions, including all that a corner is on. The others are dropped now and
+  // then, or a tall piece that's sliced by many planes would take longer to cut each time.
+  stored: Frozen<Map<Size, Face>>,
+  corners: List<Corner>,
+}
+  claim @face_count == @faces.size
+  claim every at, face in @stored { @faces.get(at) == face }
+  claim every corner in @corners { corner.is_stored_in(@stored) }
   claim any spot: Spot { is_inside(spot, @faces) }
   claim every corner in @corners { corner.is_corner_of(@faces) and corner.is_in_range() }
   claim every face in @faces { is_plane(face) }
@@ -31,10 +42,15 @@ spec fn is_inside(spot: Spot, faces: [Face]) -> Bool {
   spot.scale > 0 and every face in faces { height(face, spot) > 0 }
 }
 
+spec fn Corner.is_stored_in(self, stored: Map<Size, Face>) -> Bool {
+  stored.has(@faces[0]) and stored.has(@faces[1]) and stored.has(@faces[2])
+}
+
 // Whether the spot is inside the piece, and not on its surface.
 pub spec fn Piece.has(self, spot: Spot) -> Bool { is_inside(spot, @faces) }
 
 pub fn Piece.box(area: Area) -> Piece {
+  claim result.face_count == 6
   claim every spot: Spot { result.has(spot) == area.has(spot) }
 
   faces: List<Face> = [
@@ -50,11 +66,13 @@ pub fn Piece.box(area: Area) -> Piece {
   prove every spot: Spot { is_inside(spot, faces) == area.has(spot) }
   prove area.has(area.middle())
   proof box_is_complete(faces, corners)
-  Piece { faces, corners }
+  Piece { faces: proof_only(faces), face_count: 6, stored: Frozen.of(by_position(faces)), corners }
 }
 
 // Returns the part that's in front of the plane, or none if that has no volume.
 pub fn Piece.in_front_of(self, plane: Plane) -> Piece? {
+  proved require @face_count < 1 << 48
+  claim if result is some(part) { part.face_count <= @face_count + 1 }
   claim every spot: Spot {
     (result is some(part) and part.has(spot)) == (@has(spot) and plane.side_of(spot) > 0)
   }
@@ -64,6 +82,8 @@ pub fn Piece.in_front_of(self, plane: Plane) -> Piece? {
 
 // Returns the part that's behind the plane, or none if that has no volume.
 pub fn Piece.behind(self, plane: Plane) -> Piece? {
+  proved require @face_count < 1 << 48
+  claim if result is some(part) { part.face_count <= @face_count + 1 }
   claim every spot: Spot {
     (result is some(part) and part.has(spot)) == (@has(spot) and plane.side_of(spot) < 0)
   }
@@ -72,7 +92,9 @@ pub fn Piece.behind(self, plane: Plane) -> Piece? {
 }
 
 fn Piece.cut(self, new_face: Face) -> Piece? {
+  proved require @face_count < 1 << 48
   proved require is_plane(new_face)
+  claim if result is some(part) { part.face_count <= @face_count + 1 }
   claim every spot: Spot {
     (result is some(part) and part.has(spot)) == (@has(spot) and height(new_face, spot) > 0)
   }
@@ -89,8 +111,9 @@ fn Piece.cut(self, new_face: Face) -> Piece? {
   }
 
   // An edge crosses the plane if just one of its two corners is cut off.
-  faces = @faces + [new_face]
+  spec faces = @faces + [new_face]
   var corners = List<Corner>(), crossing_edges = Set<Edge>()
+  corners.reserve(@corners.size + 2)  // One more face makes at most two more corners.
   for at, corner in @corners {
     invariant every kept in corners { @corners.has(kept) and height(new_face, kept.spot()) > 0 }
     invariant every edge in crossing_edges { loses_a_corner(edge, @corners, new_face) }
@@ -117,23 +140,62 @@ fn Piece.cut(self, new_face: Face) -> Piece? {
     prove any kept in corners { has_edge(kept.faces, edge) }
   }
 
+  var stored = faces_to_keep(@stored, @corners)
+  stored[@face_count] = new_face
+
   spec kept = corners
   for (a, b) in crossing_edges {
     spec done = crossing_edges.keys()[..crossing_edges.size - _rest.size()]
 
     invariant every corner in corners { corner.is_corner_of(faces) and corner.is_in_range() }
+    invariant every corner in corners { corner.is_stored_in(stored) }
     invariant every probe: Probe {
       probe.tally(faces, corners)
         == probe.tally(faces, kept) + probe.new_tally(faces, done, @faces.size)
     }
 
-    corner = corner_of(faces, [a, b, @faces.size])
+    meeting = [face_at(@stored, a), face_at(@stored, b), new_face]
+    corner = Corner { ..corner_of(meeting, [0, 1, 2]), faces: [a, b, @face_count] }
     proof crossing_is_corner(@faces, @corners, new_face, (a, b), corner)
     corners.push(corner)
   }
 
   proof cut_leaves_volume(@faces, @corners, new_face)
-  Piece { faces, corners }
+  Piece {
+    faces: proof_only(faces),
+    face_count: @face_count + 1,
+    stored: Frozen.of(stored),
+    corners,
+  }
+}
+
+fn by_position(faces: [Face]) -> Map<Size, Face> {
+  claim every at: Size { result.get(at) == faces.get(at) }
+
+  var stored = Map<Size, Face>()
+  for at, each_face in faces { stored[at] = each_face }
+  stored
+}
+
+// The corners are on about half as many faces as there are corners, so most calls only copy.
+fn faces_to_keep(stored: Map<Size, Face>, corners: [Corner]) -> Map<Size, Face> {
+  proved require every corner in corners { corner.is_stored_in(stored) }
+  claim never panics
+  claim every corner in corners { corner.is_stored_in(result) }
+  claim every at, kept in result { stored.get(at) == kept }
+
+  if stored.size <= corners.size + 8 { return stored }
+
+  var kept = Map<Size, Face>()
+  for corner in corners {
+    for at in corner.faces { kept[at] = face_at(stored, at) }
+  }
+
+  kept
+}
+
+fn face_at(stored: Map<Size, Face>, at: Size) -> Face {
+  stored.get(at) else panic("a corner's faces are stored")
 }
 
 fn toggle(edit edges: Set<Edge>, edge: Edge) {

@@ -182,6 +182,11 @@ pub fn Tree.has_solid_in(self, area: Area) -> Bool {
       search.end == end_of_tree(@nodes, search.at) and search.end <= @nodes.size
     }
 
+    // Each cut adds at most one face, and leaves a split and its other side behind.
+    invariant every search in waiting {
+      2 * (search.piece.face_count - 6) + search.size() <= @nodes.size
+    }
+
     decreases waiting.sum(search => search.size())
     invariant every spot: Spot {
       is_solid_in_any(@nodes, waiting, spot) == (area.has(spot) and is_solid_at(@nodes, 0, spot))

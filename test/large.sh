@@ -33,3 +33,12 @@ code=0
 "$PROGRAM" make level route --start 0,0,-20 -o never 2> err || code=$?
 test $code = 1
 grep -q 'inside a wall' err
+
+# A drop from the highest start there is, down a shaft past `count` storeys.
+awk -v count=$count 'BEGIN {
+  for (i = 0; i < count; i++) print "plane 0,0,-1", 100 * i "\nplane 1,0,0 100\nempty\nsolid"
+  print "solid\nstart 0,0,0 facing 0"
+}' > source
+"$PROGRAM" build source -o tower
+timeout 60 "$PROGRAM" make tower /dev/null --start 0,0,2147483591 --floor -o practice > explanation
+grep -q " 0,0,$((100 - 100 * count))  dropped from" explanation
