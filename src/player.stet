@@ -1,5 +1,5 @@
 // The player's box, and where it may start.
-import ./geometry { Area, Point }
+import ./geometry { Area, Point, Spot }
 import ./level { Level, Object, Status }
 
 const half_width = 16
@@ -78,9 +78,21 @@ pub fn drop(feet: Point, played: Level, statuses: [Status]) -> Point fails Block
   // and a short one never looks at what's far below.
   var box = place(feet, played, statuses), step = 1, is_closing_in = false
   while box.low.z > lowest {
+    invariant step >= 1
+      and box.low.z <= feet.z
+      and is_player_at(box, Point { ..feet, z: box.low.z })
+    invariant has_room_down_to(box.low.z, feet, played, statuses)
+    decreases (box.low.z - lowest, step)
+
     z = i32(max(box.low.z - step, lowest))
     swept = Area { low: Point { ..box.low, z }, high: Point { ..box.high, z: box.high.z - 1 } }
     if is_clear(swept, played, statuses) {
+      prove every passed: i32 {
+        if z <= passed < box.low.z { has_room(Point { ..feet, z: passed }, played, statuses) }
+      } by {
+        has_room_inside(swept, Point { ..feet, z: passed }, played, statuses)
+      }
+
       box = Area { low: swept.low, high: Point { ..box.high, z: z + height } }
     } else if step == 1 {
       return Point { ..feet, z: box.low.z }
@@ -95,6 +107,9 @@ pub fn drop(feet: Point, played: Level, statuses: [Status]) -> Point fails Block
 }
 
 fn is_clear(space: Area, played: Level, statuses: [Status]) -> Bool {
+  proved require statuses.size == played.objects.size
+  claim result == is_free(space, played, statuses)
+
   shut_door_in(space, played.objects, statuses) is none and not played.tree.has_solid_in(space)
 }
 
@@ -125,11 +140,31 @@ fn shut_door_in(space: Area, objects: [Object], statuses: [Status]) -> Size? {
 
 // Whether the player's box fits the coordinates, and shares no volume with a wall or a closed door.
 pub spec fn has_room(feet: Point, played: Level, statuses: [Status]) -> Bool {
-  any box: Area {
-    is_player_at(box, feet)
-      and not played.tree.fills_some_of(box)
-      and every id, object in played.objects { not is_shut_on(box, object, statuses.get(id)) }
+  any box: Area { is_player_at(box, feet) and is_free(box, played, statuses) }
+}
+
+spec fn is_free(space: Area, played: Level, statuses: [Status]) -> Bool {
+  not played.tree.fills_some_of(space)
+    and every id, object in played.objects { not is_shut_on(space, object, statuses.get(id)) }
+}
+
+proof fn has_room_inside(space: Area, feet: Point, played: Level, statuses: [Status]) {
+  require is_free(space, played, statuses)
+  require space.low.x == feet.x - 16, space.high.x == feet.x + 16
+  require space.low.y == feet.y - 16, space.high.y == feet.y + 16
+  require space.low.z <= feet.z, feet.z + 56 <= space.high.z
+  claim has_room(feet, played, statuses)
+
+  box = Area { low: Point { ..space.low, z: feet.z }, high: Point { ..space.high, z: feet.z + 56 } }
+  prove every spot: Spot {
+    if box.has(spot) { space.has(spot) }
   }
+
+  prove every cell: Point {
+    if has_cell(box, cell) { has_cell(space, cell) }
+  }
+
+  prove is_player_at(box, feet) and is_free(box, played, statuses)
 }
 
 // Whether there's room at every height from `feet` straight down to `landing`, and none below that.
@@ -147,8 +182,9 @@ spec fn has_room_down_to(bottom: i32, feet: Point, played: Level, statuses: [Sta
   }
 }
 
+// Whether there's room here, but not all the way down to the lowest coordinate.
 pub spec fn can_drop(feet: Point, played: Level, statuses: [Status]) -> Bool {
-  any landing: Point { lands_at(landing, feet, played, statuses) }
+  has_room(feet, played, statuses) and not has_room_down_to(lowest, feet, played, statuses)
 }
 
 // Whether the object is a door that isn't open, and that has some of the box in it.
