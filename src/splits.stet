@@ -1,5 +1,6 @@
 // Reads splits: when and where each level of a pack begins.
 import ./game { Tick }
+import ./geometry { Point }
 import ./history
 import ./level { Degrees, Level, Name, Start }
 import ./lines { Line }
@@ -20,11 +21,39 @@ type Timings = Map<Text, List<Tick>>
 
 // Fails at the first line that has anything wrong with it.
 pub fn parse(text: Str, played: Level, taken: Route) -> List<Split> {
+  // Each line that says anything becomes one split, with that line's name, tick and start.
+  claim if succeeds {
+    written = lines.of(text)
+    result.size == written.size and every at, split in result {
+      has_name_and_start_of(written[at], split, played.opening.start.facing)
+        and has_tick_of(written[at], split, played, taken)
+    }
+  }
+
+  // No two levels would go in the same file.
+  claim if succeeds {
+    every later, split in result {
+      every earlier in result[..later] { earlier.name.lower_ascii() != split.name.lower_ascii() }
+    }
+  }
+
   var timings = Timings()
-  for id, ticks in take counted_ticks(played, taken) { timings[played.objects[id].name] = ticks }
+  for id, ticks in counted_ticks(played, taken) {
+    invariant are_timings_of(timings, played, taken)
+
+    timings[played.objects[id].name] = ticks
+  }
 
   var found = List<Split>(), name_lines = Map<Text, Size>()
-  for line in lines.of(text) {
+  written = lines.of(text)
+  for at, line in written {
+    invariant found.size == at and every done, split in found {
+      has_name_and_start_of(written[done], split, played.opening.start.facing)
+        and has_tick_of(written[done], split, played, taken)
+    }
+
+    invariant every split in found { name_lines.has(split.name.lower_ascii()) }
+
     split = read_split(line, timings, played.opening.start.facing)
     key = split.name.lower_ascii()
     if name_lines.get(key) is some(earlier) {
@@ -37,6 +66,50 @@ pub fn parse(text: Str, played: Level, taken: Route) -> List<Split> {
 
   if found.is_empty() { fail NoSplits {} }
   found
+}
+
+spec fn has_name_and_start_of(line: Line, split: Split, usual_facing: Degrees) -> Bool {
+  at = if line.words is [_, "tick" | "after", ..] { 3 } else { 4 }
+  line.words.size > at
+    and split.name == line.words[0]
+    and split.line == line.number
+    and Point.read(line.words[at]) == split.start.position
+    and match line.words[at + 1..] {
+      [] => not split.on_floor and split.start.facing == usual_facing
+      ["floor"] => split.on_floor and split.start.facing == usual_facing
+      ["facing", degrees] => not split.on_floor and parsed_int(degrees) == split.start.facing
+      ["floor", "facing", degrees] => split.on_floor and parsed_int(degrees) == split.start.facing
+      else => false
+    }
+}
+
+spec fn has_tick_of(line: Line, split: Split, played: Level, taken: Route) -> Bool {
+  match line.words {
+    [_, "tick", tick, ..] => parsed_int(tick) == split.tick
+    [_, "after", touch, ..] => is_touched_on(split.tick, touch, played, taken)
+    [_, lead, "before", touch, ..] => parsed_int(lead) is some(ticks)
+      and ticks >= 1
+      and is_touched_on(split.tick + ticks, touch, played, taken)
+    else => false
+  }
+}
+
+spec fn is_touched_on(tick: Int, word: Str, played: Level, taken: Route) -> Bool {
+  (name, count) = word.cut(':')
+  nth = if count is some(digits) { parsed_int(digits) else 0 } else { 1 }
+  any id, object in played.objects {
+    object.name == name
+      and ticks_of(id, played, taken.touches).get(nth - 1) is some(found)
+      and found == tick
+  }
+}
+
+spec fn are_timings_of(timings: Timings, played: Level, taken: Route) -> Bool {
+  every name, ticks in timings {
+    any id, object in played.objects {
+      object.name == name and ticks == ticks_of(id, played, taken.touches)
+    }
+  }
 }
 
 fn read_split(line: Line, timings: Timings, usual_facing: Degrees) -> Split {
@@ -84,12 +157,28 @@ fn tick_before(line: Line, lead_word: Str, word: Str, timings: Timings) -> Tick 
 // No signal reaches a trigger, a switch or a pickup, so this needn't play the game. That could take
 // minutes with a looping delay and a late touch, even if every split is early.
 fn counted_ticks(played: Level, taken: Route) -> List<List<Tick>> {
+  require every touch in taken.touches { played.objects[touch.object].kind.is_touchable() }
   claim result.size == played.objects.size
   claim every id, ticks in result { ticks == ticks_of(id, played, taken.touches) }
 
   var is_spent = played.opening.statuses.map(status => status is :spent)
   var ticks = List.filled(played.objects.size, List<Tick>())
-  for touch in taken.touches {
+  for at, touch in taken.touches {
+    invariant every id, so_far in ticks { so_far == ticks_of(id, played, taken.touches[..at]) }
+    invariant every id, object in played.objects {
+      is_spent[id]
+        == (played.opening.statuses[id] is :spent
+          or (history.is_once(object) and ticks[id].size > 0))
+    }
+
+    invariant every id, object in played.objects {
+      if object.kind is :pickup(_) {
+        is_spent[id]
+          == (played.opening.statuses[id] is :spent
+            or any earlier in taken.touches[..at] { earlier.object == id })
+      }
+    }
+
     kind = played.objects[touch.object].kind
     if is_spent[touch.object] or (kind.needs() is some(pickup) and not is_spent[pickup]) {
       continue
