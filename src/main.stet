@@ -68,6 +68,16 @@ fn main() -> u8 {
     }
   }
 
+  // So does `pack`.
+  claim before make_pack(level_path, route_path, splits_path, folder) {
+    any cli.read<Command> returned :pack(level_name, route_name, splits_name, given) {
+      level_path == level_name.path()
+        and route_path == route_name.path()
+        and splits_path == splits_name.path()
+        and folder == given.out.path()
+    }
+  }
+
   command = cli.read<Command>("practice") catch e { return cli.report(e) }
   run(command) catch failure {
     return match failure {
@@ -150,6 +160,41 @@ fn make(level_path: Path, route_path: Path, options: MakeOptions) {
 }
 
 fn make_pack(level_path: Path, route_path: Path, splits_path: Path, folder: Path) {
+  // The pack is made from the level, the route and the splits that were read.
+  claim before pack.make(original, taken, wanted) {
+    is_level_in(level_path, original)
+      and is_route_in(route_path, original.level.objects, taken)
+      and any io.read_text(from, _) returned text {
+        from == splits_path and splits.parse(text, original.level, taken) returned wanted
+      }
+  }
+
+  // Nothing is written until every split has been accepted, or at all if the exit code is 1 or 2.
+  claim before io.make_folders(_, _) { pack.make returned _ }
+  claim if fails :bad_input(_) | :splits_refused(_) {
+    io.save never called and io.make_folders never called
+  }
+
+  // What's saved is one of the pack's levels, under its own name, and never goes over an input.
+  claim before io.save(to, saved, _) {
+    any pack.make(original, _, _) returned entries {
+      any entry in entries {
+        to == level_in(folder, entry.name) and saved == original.with_opening(entry.opening)
+      }
+    }
+  }
+
+  claim before io.save(to, _, _) { is_none_of(level_path, route_path, splits_path, to) }
+
+  // Success means that every level was saved and explained.
+  claim if succeeds {
+    any pack.make returned entries { save_pack(folder, _, entries) returned _ }
+  }
+
+  claim if succeeds {
+    any pack.make returned entries { io.printed() == pack.explanation(entries) }
+  }
+
   file = read(level_path)
   original = level_file.decode(file) catch e { fail Failure.bad_input("{level_path}: {e}") }
   taken = read_route(route_path, original.level.objects)
@@ -158,26 +203,54 @@ fn make_pack(level_path: Path, route_path: Path, splits_path: Path, folder: Path
     fail Failure.bad_input("{splits_path}: {e}")
   }
 
-  for out in [folder] + wanted.map(split => level_in(folder, split.name)) {
-    refuse_to_overwrite(level_path, out)
-    refuse_to_overwrite(route_path, out)
-    refuse_to_overwrite(splits_path, out)
-    refuse_standard_output(out)
+  refuse_as_pack_output(level_path, route_path, splits_path, folder)
+  for at, split in wanted {
+    invariant every done in wanted[..at] {
+      is_none_of(level_path, route_path, splits_path, level_in(folder, done.name))
+    }
+
+    refuse_as_pack_output(level_path, route_path, splits_path, level_in(folder, split.name))
   }
 
   entries = pack.make(original, taken, wanted) catch e {
     fail Failure.splits_refused(e.messages.map(message => "{splits_path}: {message}"))
   }
 
-  io.make_folders(folder) catch e { fail Failure.write_failed(e.unquoted()) }
-  for entry in entries {
-    save(level_in(folder, entry.name), original.with_opening(entry.opening))
-  }
-
+  save_pack(folder, original, entries)
   print(pack.explanation(entries))
 }
 
+fn save_pack(folder: Path, original: LevelFile, entries: [pack.Entry]) {
+  claim if succeeds {
+    every entry in entries {
+      any io.save(to, _, _) returned _ { to == level_in(folder, entry.name) }
+    }
+  }
+
+  io.make_folders(folder) catch e { fail Failure.write_failed(e.unquoted()) }
+  for at, entry in entries {
+    invariant every done in entries[..at] {
+      any io.save(to, _, _) returned _ { to == level_in(folder, done.name) }
+    }
+
+    save(level_in(folder, entry.name), original.with_opening(entry.opening))
+  }
+}
+
 fn level_in(folder: Path, name: Str) -> Path { "{folder}/{name}.lvl" }
+
+fn refuse_as_pack_output(level_path: Path, route_path: Path, splits_path: Path, out: Path) {
+  refuse_to_overwrite(level_path, out)
+  refuse_to_overwrite(route_path, out)
+  refuse_to_overwrite(splits_path, out)
+  refuse_standard_output(out)
+}
+
+spec fn is_none_of(level_path: Path, route_path: Path, splits_path: Path, out: Path) -> Bool {
+  io.is_same_file(level_path, out) returned false
+    and io.is_same_file(route_path, out) returned false
+    and io.is_same_file(splits_path, out) returned false
+}
 
 spec fn is_level_in(path: Path, original: LevelFile) -> Bool {
   any io.read(from, _) returned file { from == path and level_file.decode(file) returned original }

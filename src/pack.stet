@@ -13,8 +13,26 @@ pub data Entry { name: Name, opening: Opening, explanation: Text }
 pub data Refused { messages: List<Text> }
 
 pub fn make(original: LevelFile, taken: Route, wanted: [Split]) -> List<Entry> fails Refused {
+  // Each level and explanation is what `practice.make` gave for that split alone.
+  claim if succeeds {
+    result.size == wanted.size
+      and every at, entry in result { is_made_for(entry, wanted[at], original, taken) }
+  }
+
+  // A pack is only refused if one of its splits is.
+  claim if fails {
+    any split in wanted {
+      practice.make(original, taken, split.tick, split.start, split.on_floor) fails
+    }
+  }
+
   var entries = List<Entry>(), messages = List<Text>()
-  for split in wanted {
+  for at, split in wanted {
+    invariant entries.size + messages.size == at
+    invariant if messages.is_empty() {
+      every done, entry in entries { is_made_for(entry, wanted[done], original, taken) }
+    }
+
     made = practice.make(original, taken, split.tick, split.start, split.on_floor) catch e {
       messages.push("line {split.line}: {split.name} can't start at {split.start.position}: {e}")
       continue
@@ -26,6 +44,21 @@ pub fn make(original: LevelFile, taken: Route, wanted: [Split]) -> List<Entry> f
 
   if not messages.is_empty() { fail Refused { messages } }
   entries
+}
+
+spec fn is_made_for(entry: Entry, split: Split, original: LevelFile, taken: Route) -> Bool {
+  entry.name == split.name
+    and any practice.make(level_used, route_used, tick, start, on_floor) returned made {
+      identical(level_used, original)
+        and identical(route_used, taken)
+        and tick == split.tick
+        and start == split.start
+        and on_floor == split.on_floor
+        and entry.opening == made.opening
+        and any explain.text(_, explained) returned told {
+          identical(explained, made) and told == entry.explanation
+        }
+    }
 }
 
 pub fn explanation(entries: [Entry]) -> Text {

@@ -35,6 +35,8 @@ pub fn make(
     level_file.is_file_of(result.file, original.fixed_bytes, result.opening)
   }
 
+  claim if succeeds { result.file == original.with_opening(result.opening) }
+
   claim if succeeds {
     result.run.game.now == tick and result.run.game.is_saved_in(result.opening)
   }
