@@ -42,3 +42,13 @@ awk -v count=$count 'BEGIN {
 "$PROGRAM" build source -o tower
 timeout 60 "$PROGRAM" make tower /dev/null --start 0,0,2147483591 --floor -o practice > explanation
 grep -q " 0,0,$((100 - 100 * count))  dropped from" explanation
+
+# A pack of the first level. Playing on to the route's last touch would take minutes, and no split
+# needs that, not even the one that's counted back from it.
+echo 4294967295 plate >> route
+cat > splits <<END
+early 4291967294 before plate:$((count + 1)) 0,0,100 floor
+first after plate 0,0,2000000000 floor facing 90
+END
+timeout 60 "$PROGRAM" pack level route splits -o pack > explanation
+cmp again pack/early.lvl
