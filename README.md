@@ -58,7 +58,8 @@ every refused split). If writing fails (3), each file is as it was, or is the wh
 ## What's proved
 **The files**
 - `make` plays the route that it read on the level that it read, to the `--tick` that was given or
-  else the last touch. It saves the `--start` and `--facing` that were given, in the `--out` file.
+  else the last touch. It saves the `--start` that was given, or with `--floor` its landing place,
+  and the `--facing`, in the `--out` file.
 - If a route is accepted, each of its lines becomes one touch, with that line's tick and object.
   Splitting the text into lines and words is only tested.
 - The file that `make` saves has the geometry of the file that it read, byte for byte. That it has
@@ -66,14 +67,29 @@ every refused split). If writing fails (3), each file is as it was, or is the wh
 - The start, states and events are saved in bytes that read back as the same ones, and the states
   and events are ones that the level can have. Finding those bytes in the file, and its checksum,
   are only tested.
-- `make` and `build` save only after finding that the output isn't one of their inputs.
+- `make`, `pack` and `build` save only after finding that the output isn't one of their inputs.
 
 **The start**
-- `make` accepts a start just if the player's box fits the game's coordinates and shares no volume
-  with a wall, or with a door that the route leaves closed. So a blocked start is refused, and a
-  clear one isn't. That holds for any tree of planes, however thin or slanted a wall is.
+- Without `--floor`, `make` accepts a start just if the player's box fits the game's coordinates and
+  shares no volume with a wall, or with a door that the route leaves closed. So a blocked start is
+  refused, and a clear one isn't. That holds for any tree of planes, however thin or slanted a wall
+  is.
+- With `--floor`, there's room in that sense at every whole height from the given point straight down
+  to the saved one, and none a unit lower. The start is refused just if the given point is blocked,
+  or there's room all the way to the lowest coordinate.
 - `build` judges the level's own start in the same way, with the doors as they begin.
-- A refusal's reason is true, and judging a start always ends, with no overflow or panic.
+- A refusal's reason is true, and judging a point always ends, with no overflow or panic. A drop
+  always ends too, and says "no floor" only if there's none.
+
+**The pack**
+- If splits are accepted, each of their lines becomes one split, with that line's name, tick, point,
+  `floor` and facing, and no two names match. A touch is counted just if its object wasn't spent and
+  the player had any pickup that it needs. That those are the touches for which `make` has no note
+  is only tested.
+- Each file that `pack` saves is NAME.lvl in its folder, and has what the code behind `make` gives for
+  that split alone, from the level and the route that were read. If `pack` succeeds, it has saved
+  every split's level. Comparing the two commands' files and output is a test.
+- `pack` saves no file and creates no folder if it finds bad input or refuses a split.
 
 **The states and events**
 - The practice level has just the states and pending events that the game's rules give. That
@@ -92,7 +108,7 @@ every refused split). If writing fails (3), each file is as it was, or is the wh
   all of it from the original (src/resume.stet). That the files are the same too is only tested, and
   so is a cut between two touches on one tick.
 
-The proofs are about runs that finish, and don't limit time or memory. Apart from judging the start,
+The proofs are about runs that finish, and don't limit time or memory. Apart from judging a point,
 they don't rule out a panic: indexes, sums and a few preconditions are checked at run time.
 
 ## What's only tested
@@ -100,11 +116,12 @@ they don't rule out a panic: indexes, sums and a few preconditions are checked a
   random levels and on random races between counters and delays, and with cases worked by hand.
 - Reading and writing a level file's tree and objects, and refusing damaged files. The proofs about
   walls and play start from the level as it was read.
-- That a good level or route is accepted.
+- That a good level, route or file of splits is accepted, and that `pack` names the first bad line or
+  every refused split.
 - Reading a level's source and the options' text, `show`, the messages and the exit codes.
 - The explanation accounts for every changed state and event, and names what caused each.
-- A crash or a failing disk leaves the old output or the whole new one, and `make` won't put the
-  level and the explanation in the same file or pipe.
+- A crash or a failing disk leaves the old output or the whole new one, and neither `make` nor
+  `pack` will put a level and the explanation in the same file or pipe.
 
 ## Speed
 A level with 200,000 planes, objects and touches usually takes under a second. Two things can make it
@@ -112,3 +129,7 @@ take minutes:
 - A looping delay and a huge `--tick`, since some 20 million events go off in a second.
 - Tens of thousands of planes that all pass through the player's box. Time grows at least with the
   square of their number, and 20,000 take a few seconds.
+
+A drop tests up to some 64 stretches of the player's path, however far it goes. That's instant in the
+demo, and takes about 2 seconds past 200,000 storeys. It multiplies the second slow case, if those
+planes are in the way. `pack` reads its inputs once, and plays the route only as far as each split.
