@@ -26,15 +26,15 @@ FORMAT.md has the game's own rules and the layout of each file.
 - A touch that does nothing, since its object is spent or needs a pickup, gets a note and isn't an
   error. An unknown name, a tick that goes back, or a door, counter or delay in a route is an error,
   even after `--tick`.
-- A start inside an unspent trigger, a pickup that's in place or an open door is allowed, with a note,
-  even if the door is about to close.
+- A start inside an unspent trigger, a pickup that's in place or an open door is allowed, with a
+  note, even if the door is about to close.
 - A start may be in mid-air, unless the floor is asked for. One whose box would reach past the
   32-bit coordinates is refused.
 - A drop that reaches the lowest coordinate has no floor, even if a wall begins just there.
 - A drop that ends on the level's own start changes nothing, so the explanation has no row for it.
 - `build` refuses a blocked start, as `make` does.
-- The explanation lists how the two levels differ, so a door that opened and closed again isn't in it.
-  Each row names the last thing that changed the object, and the route's line that led to that.
+- The explanation lists how the two levels differ, so a door that opened and closed again isn't in
+  it. Each row names the last thing that changed the object, and the route's line that led to that.
 - `--out` replaces a file that's there, unless it's one of the inputs. `make` also refuses the file
   or pipe that its standard output goes to.
 - `pack` refuses those too, as its folder or as any of its levels.

@@ -29,8 +29,8 @@ with more rows between:
 - `--floor` drops the player straight down from there, by whole units, until one more would put the
   box in a wall, or in a door that's closed at that tick. Nothing is touched on the way. The given
   point has to be clear, and a start with no floor under it is refused.
-- `--tick N` begins the level just after all that happens on that tick, and leaves out later touches.
-  So one route serves for every part of a run. It's the tick of the last touch by default.
+- `--tick N` begins the level just after all that happens on that tick, and leaves out later
+  touches. So one route serves for every part of a run. It's the tick of the last touch by default.
 - `--facing DEGREES` turns the player, who otherwise faces as in the original.
 
 The exit code is 1 for a start that's refused, 2 for a bad command line or input, and 3 if output
@@ -74,9 +74,9 @@ every refused split). If writing fails (3), each file is as it was, or is the wh
   shares no volume with a wall, or with a door that the route leaves closed. So a blocked start is
   refused, and a clear one isn't. That holds for any tree of planes, however thin or slanted a wall
   is.
-- With `--floor`, there's room in that sense at every whole height from the given point straight down
-  to the saved one, and none a unit lower. The start is refused just if the given point is blocked,
-  or there's room all the way to the lowest coordinate.
+- With `--floor`, there's room in that sense at every whole height from the given point straight
+  down to the saved one, and none a unit lower. The start is refused just if the given point is
+  blocked, or there's room all the way to the lowest coordinate.
 - `build` judges the level's own start in the same way, with the doors as they begin.
 - A refusal's reason is true, and judging a point always ends, with no overflow or panic. A drop
   always ends too, and says "no floor" only if there's none.
@@ -86,9 +86,9 @@ every refused split). If writing fails (3), each file is as it was, or is the wh
   `floor` and facing, and no two names match. A touch is counted just if its object wasn't spent and
   the player had any pickup that it needs. That those are the touches for which `make` has no note
   is only tested.
-- Each file that `pack` saves is NAME.lvl in its folder, and has what the code behind `make` gives for
-  that split alone, from the level and the route that were read. If `pack` succeeds, it has saved
-  every split's level. Comparing the two commands' files and output is a test.
+- Each file that `pack` saves is NAME.lvl in its folder, and has what the code behind `make` gives
+  for that split alone, from the level and the route that were read. If `pack` succeeds, it has
+  saved every split's level. Comparing the two commands' files and output is a test.
 - `pack` saves no file and creates no folder if it finds bad input or refuses a split.
 
 **The states and events**
@@ -116,8 +116,8 @@ they don't rule out a panic: indexes, sums and a few preconditions are checked a
   random levels and on random races between counters and delays, and with cases worked by hand.
 - Reading and writing a level file's tree and objects, and refusing damaged files. The proofs about
   walls and play start from the level as it was read.
-- That a good level, route or file of splits is accepted, and that `pack` names the first bad line or
-  every refused split.
+- That a good level, route or file of splits is accepted, and that `pack` names the first bad line
+  or every refused split.
 - Reading a level's source and the options' text, `show`, the messages and the exit codes.
 - The explanation accounts for every changed state and event, and names what caused each.
 - A crash or a failing disk leaves the old output or the whole new one, and neither `make` nor
@@ -130,6 +130,7 @@ take minutes:
 - Tens of thousands of planes that all pass through the player's box. Time grows at least with the
   square of their number, and 20,000 take a few seconds.
 
-A drop tests up to some 64 stretches of the player's path, however far it goes. That's instant in the
-demo, and takes about 2 seconds past 200,000 storeys. It multiplies the second slow case, if those
-planes are in the way. `pack` reads its inputs once, and plays the route only as far as each split.
+A drop tests up to some 64 stretches of the player's path, however far it goes. That's instant in
+the demo, and takes about 2 seconds past 200,000 storeys. It multiplies the second slow case, if
+those planes are in the way. `pack` reads its inputs once, and plays the route only as far as each
+split.

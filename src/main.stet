@@ -18,7 +18,7 @@ import ./splits
 // Rewrites a level to begin partway through a route. FORMAT.md describes the files.
 type Command =
   | make(level: cli.File, route: cli.File, MakeOptions)  // write a practice level
-  // write one for each split
+  // write a practice level for each split
   | pack(level: cli.File, route: cli.File, splits: cli.File, PackOptions)
   | build(source: cli.File, BuildOptions)  // turn a level's text source into a level file
   | show(level: cli.File)                  // print a level file as text source
