@@ -1,7 +1,10 @@
 # Notes
 
 ## Open questions
-None.
+- **Should `--prune` remove a file that the run itself uses?** With `pack hall.lvl … -o . --prune`,
+  the original is an old level by its name. Removing it would break rule 7, so it stays, and the
+  other old levels go. A route or a file of splits with such a name stays too, and so does the file
+  that standard output goes to (rule 6). Nothing is printed about them. `pack` could refuse instead.
 
 ## Rules that must always hold
 1. My practice level has the original's geometry, byte for byte.
@@ -16,6 +19,8 @@ None.
 9. With the floor asked for, I stand on the first thing under my start. I never fall through
    anything, however thin, and never hang in the air.
 10. If any split is bad or refused, my old pack is untouched.
+11. Pruning never removes a level that this run has just saved.
+12. Without `--prune`, no file is ever removed.
 
 ## Other rules
 FORMAT.md has the game's own rules and the layout of each file.
@@ -42,4 +47,10 @@ FORMAT.md has the game's own rules and the layout of each file.
   folder is bad input, and any other can't be written.
 - In a split, `floor` comes before `facing`.
 - `pack` saves its levels in the order given, and stops at the first that can't be written.
-- Levels are saved before the explanation is printed, so they're kept even if printing fails.
+- Levels are saved, and old ones removed, before anything is printed. That stays done even if
+  printing fails.
+- `--prune` knows an input or standard output by any name, so a hard link to one stays too.
+- On a disk that ignores case, the split `gate` may be saved in an existing `Gate.lvl`, which then
+  stays (rule 11). Where they're two files, `Gate.lvl` is an old level.
+- If pruning fails, the new levels are still explained (rule 6), and the old ones that were removed
+  by then are still listed. If printing fails too, the error is the one from pruning.
