@@ -49,11 +49,27 @@ Those are from the demo's splits:
     tmp/main pack tmp/foundry.lvl demo/route.txt demo/splits.txt -o tmp/pack
 
 [FORMAT.md](FORMAT.md#splits) has the details. Each level is saved as FOLDER/NAME.lvl, and is just
-what `make` would write. The folder is created if it's missing, and its other files are left alone.
-Then each level's explanation is printed, under the line `== NAME ==`.
+what `make` would write. The folder is created if it's missing, and without `--prune` its other files
+are left alone. Then each level's explanation is printed, under the line `== NAME ==`.
 
 Nothing is written if any split is bad (exit code 2, with the first bad line) or refused (1, with
 every refused split). If writing fails (3), each file is as it was, or is the whole new level.
+
+### Clearing out old levels
+A split that's renamed or dropped leaves its level behind. With `--prune`, once every split's level
+is saved, `pack` removes the old ones in byte order of their file names, and lists them after the
+last explanation:
+
+    Removed ramp.lvl.
+    Removed valve.lvl.
+
+- An old level is an ordinary file directly in FOLDER, called NAME.lvl, where NAME is spelled like a
+  split's name but no split has it. Case matters, and what the file holds doesn't. **So any other
+  level that you keep there is removed too,** even one from `make` or `build`.
+- All else stays, such as `gate.LVL`, `gate.lvl.bak`, `my best.lvl`, symbolic links and folders. So
+  do this run's LEVEL, ROUTE and SPLITS, and the file that its output goes to, whatever their names.
+- If FOLDER can't be listed or an old level can't be removed, `pack` stops there, names it and exits
+  with 3. The new levels stay.
 
 ## What's proved
 **The files**

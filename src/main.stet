@@ -5,12 +5,13 @@ import system
 import ./explain
 import ./game { Tick }
 import ./geometry { Point }
-import ./level { Degrees, Object, Start }
+import ./level { Degrees, Name, Object, Start }
 import ./level_file { LevelFile }
 import ./listing
 import ./pack
 import ./player
 import ./practice
+import ./prune
 import ./route { Route }
 import ./source
 import ./splits
@@ -33,6 +34,7 @@ data MakeOptions {
 
 data PackOptions {
   out: cli.File,  // the folder to write each NAME.lvl in
+  prune: Bool,    // then remove each NAME.lvl there that no split is named for
 }
 
 data BuildOptions {
@@ -58,7 +60,7 @@ type Failure =
   | write_failed(Text)
 
 // Files are only written by `io.save`, which is all or nothing.
-claim never uses files except [files.read, io.save, io.make_folders]
+claim never uses files except [files.read, io.save, io.make_folders, io.remove]
 
 fn main() -> u8 {
   // `make` gets its files and options from the command line.
@@ -69,12 +71,13 @@ fn main() -> u8 {
   }
 
   // So does `pack`.
-  claim before make_pack(level_path, route_path, splits_path, folder) {
+  claim before make_pack(level_path, route_path, splits_path, folder, should_prune) {
     any cli.read<Command> returned :pack(level_name, route_name, splits_name, given) {
       level_path == level_name.path()
         and route_path == route_name.path()
         and splits_path == splits_name.path()
         and folder == given.out.path()
+        and should_prune == given.prune
     }
   }
 
@@ -97,8 +100,13 @@ fn main() -> u8 {
 fn run(command: Command) {
   match command {
     :make(level_name, route_name, options) => make(level_name.path(), route_name.path(), options)
-    :pack(level_name, route_name, splits_name, options) =>
-      make_pack(level_name.path(), route_name.path(), splits_name.path(), options.out.path())
+    :pack(level_name, route_name, splits_name, options) => make_pack(
+      level_name.path(),
+      route_name.path(),
+      splits_name.path(),
+      options.out.path(),
+      options.prune,
+    )
     :build(source_name, options) => build(source_name.path(), options.out.path())
     :show(level_name) => show(level_name.path())
   }
@@ -159,7 +167,13 @@ fn make(level_path: Path, route_path: Path, options: MakeOptions) {
   print(explain.text(original.level, made))
 }
 
-fn make_pack(level_path: Path, route_path: Path, splits_path: Path, folder: Path) {
+fn make_pack(
+  level_path: Path,
+  route_path: Path,
+  splits_path: Path,
+  folder: Path,
+  should_prune: Bool,
+) {
   // The pack is made from the level, the route and the splits that were read.
   claim before pack.make(original, taken, wanted) {
     is_level_in(level_path, original)
@@ -191,7 +205,7 @@ fn make_pack(level_path: Path, route_path: Path, splits_path: Path, folder: Path
     any pack.make returned entries { save_pack(folder, _, entries) returned _ }
   }
 
-  claim if succeeds {
+  claim if succeeds and not should_prune {
     any pack.make returned entries { io.printed() == pack.explanation(entries) }
   }
 
@@ -217,7 +231,16 @@ fn make_pack(level_path: Path, route_path: Path, splits_path: Path, folder: Path
   }
 
   save_pack(folder, original, entries)
-  print(pack.explanation(entries))
+  var removed = List<Name>()
+  if should_prune {
+    prune_pack(level_path, route_path, splits_path, folder, entries, edit removed) catch e {
+      // What was saved and removed is still reported, if it can be.
+      print(pack_report(entries, removed)) catch _ {}
+      fail Failure.write_failed(e.unquoted())
+    }
+  }
+
+  print(pack_report(entries, removed))
 }
 
 fn save_pack(folder: Path, original: LevelFile, entries: [pack.Entry]) {
@@ -235,6 +258,36 @@ fn save_pack(folder: Path, original: LevelFile, entries: [pack.Entry]) {
 
     save(level_in(folder, entry.name), original.with_opening(entry.opening))
   }
+}
+
+// Adds each level to `removed` as it goes, so the list is right even after a failure.
+fn prune_pack(
+  level_path: Path,
+  route_path: Path,
+  splits_path: Path,
+  folder: Path,
+  entries: [pack.Entry],
+  edit removed: List<Name>,
+) {
+  for name in prune.old_levels(io.list(folder), entries.map(entry => entry.name)) {
+    path = level_in(folder, name)
+    if is_in_use(level_path, route_path, splits_path, path) { continue }
+    io.remove(path)
+    removed.push(name)
+  }
+}
+
+// Removing an input would lose the user's original, and removing standard output the explanation.
+fn is_in_use(level_path: Path, route_path: Path, splits_path: Path, path: Path) -> Bool {
+  io.is_same_file(level_path, path)
+    or io.is_same_file(route_path, path)
+    or io.is_same_file(splits_path, path)
+    or io.is_same_file("/dev/stdout", path)
+}
+
+fn pack_report(entries: [pack.Entry], removed: [Name]) -> Text {
+  if removed.is_empty() { return pack.explanation(entries) }
+  pack.explanation(entries) + "\n" + removed.map(name => "Removed {name}.lvl.\n").join("")
 }
 
 fn level_in(folder: Path, name: Str) -> Path { "{folder}/{name}.lvl" }

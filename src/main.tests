@@ -444,3 +444,116 @@ test "whatever fails, pack replaces a level whole or not at all" with scenarios 
     check_all_or_nothing("pack yard run splits -o pack")
   })
 }
+
+// ## Pruning
+
+const hall = """
+  plane 0,0,1 0
+  solid
+  empty
+  switch lever 100,0,32 120,20,64
+  open gate
+  door gate 200,0,0 210,100,100
+  start 50,50,0 facing 0
+
+  """
+
+const gate_split = "gate after lever 150,50,0\n"
+const gate_explained = """
+  == gate ==
+  The practice level begins at tick 30 of the route.
+
+  start         50,50,0 -> 150,50,0  as you asked
+  switch lever  off -> on            touched on tick 30 (route line 1)
+  door gate     closed -> open       by lever on tick 30 (route line 1)
+
+  """
+
+const drop_explained = """
+  The practice level begins at tick 60 of the route.
+
+  start         50,50,0 -> 300,50,0  dropped from 300,50,80
+  switch lever  off -> on            touched on tick 30 (route line 1)
+  door gate     closed -> open       by lever on tick 30 (route line 1)
+
+  """
+
+const prune_hall = "pack hall.lvl route.txt splits.txt -o pack --prune"
+
+// Runs a test's commands on a machine that has `prune_hall`'s inputs, with one split, `gate`.
+fn in_hall(scene: fn()) {
+  with_tool(() => {
+    write_file("hall.txt", hall)
+    write_file("route.txt", "30 lever\n")
+    write_file("splits.txt", gate_split)
+    expect run_command("build hall.txt -o hall.lvl") == CommandResult {}
+    scene()
+  })
+}
+
+fn put_in_pack(names: [Str]) {
+  for name in names { write_file("pack/{name}", "x\n") }
+}
+
+fn is_in_pack(name: Str) -> Bool { read_file_bytes("pack/{name}") is not none }
+
+test "--prune removes the levels of splits that were renamed or dropped, and nothing else"
+    with scenarios {
+  in_hall(() => {
+    write_file("splits.txt", gate_split + "ramp tick 60 300,50,80 floor\n")
+    expect run_command(prune_hall)
+      == CommandResult { stdout: "{gate_explained}\n== ramp ==\n{drop_explained}" }
+
+    others = ["gate.LVL", "gate.lvl.bak", "my best.lvl", "notes.txt", "kept.lvl/deep.lvl"]
+    put_in_pack(others)
+    write_file("pack/Zed.lvl", "not a level\n")
+    write_file("pack/ramp-2.lvl", "")
+    write_file("splits.txt", gate_split + "slope tick 60 300,50,80 floor\n")
+    explained = "{gate_explained}\n== slope ==\n{drop_explained}"
+    expect run_command("pack hall.lvl route.txt splits.txt -o pack")
+      == CommandResult { stdout: explained }
+    unpruned = ["gate", "slope"].map(name => read_file_bytes("pack/{name}.lvl"))
+
+    write_file("refused.txt", "shut tick 0 205,50,0\n")
+    refused = run_command("pack hall.lvl route.txt refused.txt -o pack --prune")
+    expect refused.exit_code == 1 and refused.stdout == "" and refused.stderr.contains("shut")
+    expect run_command("pack hall.lvl route.txt hall.txt -o pack --prune").exit_code == 2
+
+    expect run_command(prune_hall) == CommandResult {
+      stdout: "{explained}\nRemoved Zed.lvl.\nRemoved ramp-2.lvl.\nRemoved ramp.lvl.\n",
+    }
+
+    expect ["gate", "slope"].map(name => read_file_bytes("pack/{name}.lvl")) == unpruned
+    expect not ["Zed.lvl", "ramp-2.lvl"].any(name => is_in_pack(name))
+    expect run_command("show pack/ramp.lvl") == failed(2, "pack/ramp.lvl: no such file or folder")
+
+    write_file("splits.txt", gate_split)
+    expect run_command("pack hall.lvl route.txt splits.txt --prune --out pack")
+      == CommandResult { stdout: "{gate_explained}\nRemoved slope.lvl.\n" }
+    for name in others { expect read_file_bytes("pack/{name}") == "x\n".bytes }
+  })
+}
+
+test "--prune keeps a level that was saved over a file in another case" with scenarios {
+  in_hall(() => {
+    ignores_case = each(true, false)
+    scenarios.main_host().edit_disk(disk => { disk.ignores_case = ignores_case })
+    put_in_pack(["Gate.lvl", "ramp.lvl"])
+    removed = if ignores_case { "" } else { "Removed Gate.lvl.\n" }
+    expect run_command(prune_hall)
+      == CommandResult { stdout: "{gate_explained}\n{removed}Removed ramp.lvl.\n" }
+    expect run_command("show pack/gate.lvl").stdout.contains("start 150,50,0")
+  })
+}
+
+test "--prune keeps an input that's named like an old level" with scenarios {
+  in_hall(() => {
+    input = each("hall.lvl", "route.txt", "splits.txt")
+    contents = read_file_bytes(input) else panic("no input")
+    write_file("pack/mine.lvl", contents)
+    put_in_pack(["a.lvl", "z.lvl"])
+    expect run_command(prune_hall.replace(input, "./pack/mine.lvl"))
+      == CommandResult { stdout: "{gate_explained}\nRemoved a.lvl.\nRemoved z.lvl.\n" }
+    expect read_file_bytes("pack/mine.lvl") == contents
+  })
+}
