@@ -60,7 +60,7 @@ type Failure =
   | write_failed(Text)
 
 // Files are only written by `io.save`, which is all or nothing.
-claim never uses files except [files.read, io.save, io.make_folders, io.remove]
+claim never uses files except [files.read, io.save, io.make_folders, io.remove, io.sync]
 
 fn main() -> u8 {
   // `make` gets its files and options from the command line.
@@ -233,10 +233,10 @@ fn make_pack(
   save_pack(folder, original, entries)
   var removed = List<Name>()
   if should_prune {
-    prune_pack(level_path, route_path, splits_path, folder, entries, edit removed) catch e {
+    prune_pack(level_path, route_path, splits_path, folder, entries, edit removed) catch failure {
       // What was saved and removed is still reported, if it can be.
       print(pack_report(entries, removed)) catch _ {}
-      fail Failure.write_failed(e.unquoted())
+      fail failure
     }
   }
 
@@ -269,12 +269,21 @@ fn prune_pack(
   entries: [pack.Entry],
   edit removed: List<Name>,
 ) {
-  for name in prune.old_levels(io.list(folder), entries.map(entry => entry.name)) {
+  found = io.list(folder) catch e { fail Failure.write_failed(e.unquoted()) }
+  for name in prune.old_levels(found, entries.map(entry => entry.name)) {
     path = level_in(folder, name)
-    if is_in_use(level_path, route_path, splits_path, path) { continue }
-    io.remove(path)
+    is_kept = is_in_use(level_path, route_path, splits_path, path) catch e {
+      fail Failure.write_failed("{path}: can't tell if it's safe to remove: {e.unquoted()}")
+    }
+
+    if is_kept { continue }
+
+    // A durable removal can fail once the file is gone, which would leave it out of `removed`.
+    io.remove(path, durable: false) catch e { fail Failure.write_failed(e.unquoted()) }
     removed.push(name)
   }
+
+  io.sync(folder) catch e { fail Failure.write_failed(e.unquoted()) }
 }
 
 // Removing an input would lose the user's original, and removing standard output the explanation.

@@ -557,3 +557,66 @@ test "--prune keeps an input that's named like an old level" with scenarios {
     expect read_file_bytes("pack/mine.lvl") == contents
   })
 }
+
+test "whichever call of the disk fails, --prune stops there and says what it did" with scenarios {
+  in_hall(() => {
+    old_levels = ["a.lvl", "b.lvl"]
+    _ = run_command(prune_hall)
+    new = read_file_bytes("pack/gate.lvl")
+    var stops = List<(Int, Text)>()
+    for calls_before in 0..100 {
+      put_in_pack(old_levels + ["gate.lvl"])
+      scenarios.main_host().edit_disk(disk => { disk.failing_calls = [calls_before] })
+      result = run_command(prune_hall)
+      scenarios.main_host().edit_disk(disk => { disk.failing_calls = [] })
+
+      gone = old_levels.filter(name => not is_in_pack(name))
+      if result.stdout == "" {  // It failed while reading or saving.
+        expect result.exit_code is 2 | 3 and gone.is_empty()
+        continue
+      }
+
+      expect read_file_bytes("pack/gate.lvl") == new
+      expect gone == old_levels[..gone.size]
+      expect result.stdout
+        == gate_explained
+          + ["", "\nRemoved a.lvl.\n", "\nRemoved a.lvl.\nRemoved b.lvl.\n"][gone.size]
+      if result.exit_code == 0 {
+        expect gone == old_levels
+      } else {
+        expect result.exit_code == 3
+        stops.push_unique((gone.size, result.stderr.trim_prefix("practice: ").cut(':').0))
+      }
+    }
+
+    // How many had gone, and what was named: at the listing, each removal and the last sync.
+    expect stops == [(0, "pack"), (0, "pack/a.lvl"), (1, "pack/b.lvl"), (2, "pack")]
+  })
+}
+
+test "--prune removes nothing unless every level was saved" with scenarios {
+  in_hall(() => {
+    write_file("splits.txt", gate_split + "stuck tick 0 50,50,0\n")
+    put_in_pack(["a.lvl", "stuck.lvl/notes.txt"])
+    result = run_command(prune_hall)
+    expect result.exit_code == 3 and result.stderr.starts_with("practice: pack/stuck.lvl: ")
+    expect is_in_pack("gate.lvl") and is_in_pack("a.lvl")
+  })
+}
+
+test "--prune works on a disk that can't sync a folder" with scenarios {
+  in_hall(() => {
+    put_in_pack(["a.lvl"])
+    scenarios.main_host().edit_disk(disk => { disk.can_sync_folders = false })
+    expect run_command(prune_hall) == CommandResult { stdout: "{gate_explained}\nRemoved a.lvl.\n" }
+  })
+}
+
+test "two runs can prune the same pack at once" with scenarios {
+  in_hall(() => {
+    put_in_pack(["a.lvl", "b.lvl"])
+    (first, second) = (scenarios.start_command(prune_hall), scenarios.start_command(prune_hall))
+    expect first.wait_for_exit(10s) == 0 and second.wait_for_exit(10s) == 0
+    expect is_in_pack("gate.lvl") and not is_in_pack("a.lvl") and not is_in_pack("b.lvl")
+  })
+}
