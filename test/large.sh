@@ -52,3 +52,10 @@ first after plate 0,0,2000000000 floor facing 90
 END
 timeout 60 "$PROGRAM" pack level route splits -o pack > explanation
 cmp again pack/early.lvl
+
+# Prune a folder of 20,000 old levels.
+awk 'BEGIN { for (i = 0; i < 20000; i++) print "pack/old" i ".lvl" }' > old
+while read -r file; do : > "$file"; done < old
+timeout 60 "$PROGRAM" pack level route splits -o pack --prune > pruned
+{ cat explanation; echo; LC_ALL=C sort old | sed 's|pack/\(.*\)|Removed \1.|'; } | cmp - pruned
+test "$(cd pack && echo *)" = 'early.lvl first.lvl'

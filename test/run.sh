@@ -90,6 +90,39 @@ expect_text err linked/b.lvl
 expect_exit 0 pack two -o plain
 cmp plain/a.lvl linked/a.lvl
 
+# Pruning goes by a link to the folder, but leaves each link in it, and all that isn't a plain file.
+mkdir -p old/empty.lvl old/full.lvl
+touch old/full.lvl/deep.lvl "old/$(printf '\377').lvl" old/Z.lvl old/_.lvl old/c.lvl old/c-2.lvl old/-.lvl
+mkfifo old/pipe.lvl
+ln -s c.lvl old/inward.lvl
+ln -s ../jump.lvl old/outward.lvl
+ln -s nowhere old/broken.lvl
+ln -s old to_old
+expect_exit 0 pack two -o to_old --prune
+test "$(tail -n 6 out)" = "$(echo; printf 'Removed %s.lvl.\n' - Z _ c-2 c)"
+test "$(LC_ALL=C ls old | tr '\n' ' ')" = \
+  "a.lvl b.lvl broken.lvl empty.lvl full.lvl inward.lvl outward.lvl pipe.lvl $(printf '\377').lvl "
+test -f old/full.lvl/deep.lvl
+test -f jump.lvl
+
+# A split's level isn't saved through a link to an old one, where pruning would lose it.
+mkdir renamed
+cp jump.lvl renamed/c.lvl
+ln -s c.lvl renamed/b.lvl
+expect_exit 3 pack two -o renamed --prune
+cmp jump.lvl renamed/c.lvl
+
+# The original stays, even if it's given by a link, and so does the explanation.
+mkdir home
+cp foundry.lvl jump.lvl home
+ln -s home/foundry.lvl original
+(cd home && "$PROGRAM" pack ../original "$demo/route.txt" ../two -o . --prune > log.lvl)
+test "$(cd home && echo *)" = 'a.lvl b.lvl foundry.lvl log.lvl'
+test "$(grep Removed home/log.lvl)" = 'Removed jump.lvl.'
+
+expect_exit 0 "$PROGRAM" pack --help
+expect_text out --prune
+
 expect_exit 2 "$PROGRAM" build missing -o never.lvl
 expect_text err 'no such file or folder'
 
