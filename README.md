@@ -34,7 +34,7 @@ with more rows between:
 - `--facing DEGREES` turns the player, who otherwise faces as in the original.
 
 The exit code is 1 for a start that's refused, 2 for a bad command line or input, and 3 if output
-couldn't be written.
+couldn't be written, or a pack couldn't be pruned.
 
 ## A pack of levels
 `pack LEVEL ROUTE SPLITS --out FOLDER` makes a level for every part of a run. Each line of SPLITS
@@ -105,7 +105,18 @@ last explanation:
 - Each file that `pack` saves is NAME.lvl in its folder, and has what the code behind `make` gives
   for that split alone, from the level and the route that were read. If `pack` succeeds, it has
   saved every split's level. Comparing the two commands' files and output is a test.
-- `pack` saves no file and creates no folder if it finds bad input or refuses a split.
+- `pack` saves no file, removes none and creates no folder if it finds bad input or refuses a split.
+
+**Pruning**
+- Only `pack --prune` removes a file. That leaves out the hidden temporary file that a save writes
+  first, which it clears away, as it does one that an interrupted save left.
+- Nothing is removed until every split's level has been saved. What's removed is NAME.lvl in FOLDER,
+  was listed there as an ordinary file, and was found not to be an input or standard output.
+- That NAME is never a split's. It differs from one only in case just when both files were listed,
+  so a level that was just saved stays even on a disk that ignores case.
+- Every other level in the listing is picked as old. That each is then removed, their order and the
+  `Removed` lines are only tested.
+- What `pack --prune` prints when it succeeds begins with the explanations that `pack` prints.
 
 **The states and events**
 - The practice level has just the states and pending events that the game's rules give. That
@@ -138,6 +149,7 @@ they don't rule out a panic: indexes, sums and a few preconditions are checked a
 - The explanation accounts for every changed state and event, and names what caused each.
 - A crash or a failing disk leaves the old output or the whole new one, and neither `make` nor
   `pack` will put a level and the explanation in the same file or pipe.
+- Pruning stops at the first failure, names the folder or the file, and lists what it had removed.
 
 ## Speed
 A level with 200,000 planes, objects and touches usually takes under a second. Two things can make it

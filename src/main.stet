@@ -62,6 +62,11 @@ type Failure =
 // Files are only written by `io.save`, which is all or nothing.
 claim never uses files except [files.read, io.save, io.make_folders, io.remove, io.sync]
 
+// Only `pack --prune` removes a file.
+claim before io.remove(_, _) {
+  any cli.read<Command> returned :pack(_, _, _, given) { given.prune }
+}
+
 fn main() -> u8 {
   // `make` gets its files and options from the command line.
   claim before make(level_path, route_path, options) {
@@ -186,7 +191,7 @@ fn make_pack(
   // Nothing is written until every split has been accepted, or at all if the exit code is 1 or 2.
   claim before io.make_folders(_, _) { pack.make returned _ }
   claim if fails :bad_input(_) | :splits_refused(_) {
-    io.save never called and io.make_folders never called
+    io.save never called and io.make_folders never called and io.remove never called
   }
 
   // What's saved is one of the pack's levels, under its own name, and never goes over an input.
@@ -200,6 +205,30 @@ fn make_pack(
 
   claim before io.save(to, _, _) { is_none_of(level_path, route_path, splits_path, to) }
 
+  // Nothing is removed until every level has been saved, and then only an old level of the
+  // folder's.
+  claim before io.list(_) {
+    any pack.make returned entries { save_pack(folder, _, entries) returned _ }
+  }
+
+  claim before io.remove(gone, _) {
+    any pack.make returned entries {
+      any io.list(listed) returned found {
+        listed == folder and any name: Name {
+          gone == level_in(folder, name)
+            and prune.has_level(found, name)
+            and every entry in entries { prune.is_apart(name, entry.name, found) }
+        }
+      }
+    }
+  }
+
+  // An input is never lost, and nor is the explanation.
+  claim before io.remove(gone, _) {
+    is_none_of(level_path, route_path, splits_path, gone)
+      and io.is_same_file(standard_output(), gone) returned false
+  }
+
   // Success means that every level was saved and explained.
   claim if succeeds {
     any pack.make returned entries { save_pack(folder, _, entries) returned _ }
@@ -207,6 +236,12 @@ fn make_pack(
 
   claim if succeeds and not should_prune {
     any pack.make returned entries { io.printed() == pack.explanation(entries) }
+  }
+
+  claim if succeeds {
+    any pack.make returned entries {
+      any pack_report(reported, _) returned text { reported == entries and io.printed() == text }
+    }
   }
 
   file = read(level_path)
@@ -291,10 +326,14 @@ fn is_in_use(level_path: Path, route_path: Path, splits_path: Path, path: Path) 
   io.is_same_file(level_path, path)
     or io.is_same_file(route_path, path)
     or io.is_same_file(splits_path, path)
-    or io.is_same_file("/dev/stdout", path)
+    or io.is_same_file(standard_output(), path)
 }
 
 fn pack_report(entries: [pack.Entry], removed: [Name]) -> Text {
+  claim any pack.explanation(explained) returned text {
+    explained == entries and result.starts_with(text)
+  }
+
   if removed.is_empty() { return pack.explanation(entries) }
   pack.explanation(entries) + "\n" + removed.map(name => "Removed {name}.lvl.\n").join("")
 }
@@ -382,13 +421,15 @@ fn refuse_to_overwrite(input: Path, out: Path) {
 fn refuse_standard_output(out: Path) {
   found = io.stat(out) catch e { fail Failure.bad_input(e.unquoted()) }
   if found is not some(target) or target.kind is :char_device { return }
-  is_same = io.is_same_file("/dev/stdout", out) catch e { fail Failure.bad_input(e.unquoted()) }
+  is_same = io.is_same_file(standard_output(), out) catch e { fail Failure.bad_input(e.unquoted()) }
   if is_same {
     fail Failure.bad_input(
       "{out} is standard output, where the explanation goes, so it can't be --out"
     )
   }
 }
+
+fn standard_output() -> Path { "/dev/stdout" }
 
 fn read(path: Path) -> List<u8> {
   io.read(path) catch e { fail Failure.bad_input(e.unquoted()) }

@@ -4,16 +4,55 @@ import ./level { Name }
 
 // `listing` is the folder once the levels called `saved` are in it. The result keeps its order.
 pub fn old_levels(listing: [io.Entry], saved: [Name]) -> List<Name> {
+  // No level that was just saved is lost.
+  claim every kept in saved { not result.has(kept) }
+
+  // Each is an ordinary file, and isn't where a level was saved, even on a disk that ignores case.
+  claim every name in result {
+    has_level(listing, name) and every kept in saved { is_apart(name, kept, listing) }
+  }
+
+  // No other level is left out.
+  claim every name: Name {
+    if has_level(listing, name) and every kept in saved { is_apart(name, kept, listing) } {
+      result.has(name)
+    }
+  }
+
   levels = listing.filter_map(level_name)
+  prove every name: Name { levels.has(name) == has_level(listing, name) }
   (listed, current) = (Set.of(levels), Set.of(saved))
 
   // A disk that ignores case may keep a file's spelling when it's replaced. So a level that was
   // saved, but isn't listed, is there in another case.
-  respelled = Set.of(saved.filter(name => not listed.has(name)).map(name => name.lower_ascii()))
+  unlisted = saved.filter(name => not listed.has(name))
+  prove every name in unlisted { saved.has(name) and not has_level(listing, name) }
+  respelled = Set.of(unlisted.map(name => name.lower_ascii()))
+  prove every name: Name {
+    if respelled.has(name.lower_ascii()) {
+      any kept in unlisted { kept.lower_ascii() == name.lower_ascii() }
+    }
+  }
+
   levels.filter(name => not current.has(name) and not respelled.has(name.lower_ascii()))
 }
 
+pub spec fn has_level(listing: [io.Entry], name: Name) -> Bool {
+  any entry in listing { is_level(entry, name) }
+}
+
+spec fn is_level(entry: io.Entry, name: Name) -> Bool {
+  entry.stat.kind is :file and entry.name.bytes == name.bytes + ".lvl".bytes
+}
+
+// Whether the listed level `name` is known to be another file than `kept`.
+pub spec fn is_apart(name: Name, kept: Name, listing: [io.Entry]) -> Bool {
+  name != kept and (name.lower_ascii() != kept.lower_ascii() or has_level(listing, kept))
+}
+
 fn level_name(entry: io.Entry) -> Name? {
+  claim every name: Name { (result == name) == is_level(entry, name) }
+
   if entry.stat.kind is not :file { return none }
   Name.of(try entry.name.strip_suffix(".lvl"))
 }
