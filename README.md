@@ -112,8 +112,8 @@ last explanation:
   first, which it clears away, as it does one that an interrupted save left.
 - Nothing is removed until every split's level has been saved. What's removed is NAME.lvl in FOLDER,
   was listed there as an ordinary file, and was found not to be an input or standard output.
-- That NAME is never a split's. It differs from one only in case just when both files were listed,
-  so a level that was just saved stays even on a disk that ignores case.
+- That NAME is never a split's. If it's a split's in another case, then the two files were listed
+  separately. So a level that was just saved stays, even on a disk that ignores case.
 - Every other level in the listing is picked as old. That each is then removed, their order and the
   `Removed` lines are only tested.
 - What `pack --prune` prints when it succeeds begins with the explanations that `pack` prints.
@@ -161,4 +161,4 @@ take minutes:
 A drop tests up to some 64 stretches of the player's path, however far it goes. That's instant in
 the demo, and takes about 2 seconds past 200,000 storeys. It multiplies the second slow case, if
 those planes are in the way. `pack` reads its inputs once, and plays the route only as far as each
-split.
+split. `--prune` removes 200,000 old levels in about 6 seconds.
