@@ -1,5 +1,43 @@
 # Reviews
 
+## 2027-01-09: independent review of floors, packs and pruning, of 98de45f
+**Tried.** 6,000 random levels, routes, splits and old folders through the built `pack`, against an
+exact model in another language. 1,886 packs were accepted, with 4,417 levels and 3,363 drops, and
+the rest were bad or refused. The saved bytes, landing places, bad lines, refusals and pruned files
+all agreed, and so did `make`'s files and explanations. Also odd folders, names and splits, links,
+pipes, a closed or full standard output, a failed save, a failed removal, 64 kills, two runs at
+once, and 5,000 splits. A disk that ignores case and real file permissions weren't tried.
+
+### Bugs
+1. **`pack` refuses an input that's reached by a symbolic link in FOLDER.** This is a minor one, and
+   nothing is lost. In a folder that has the demo's route and splits, link to the game's level with
+   `ln -s ../game/foundry.lvl .`, and run `pack foundry.lvl route.txt splits.txt -o .`. It should
+   write the five levels: the inputs are good, no split is called `foundry`, and NOTES.md only rules
+   out a link that has a level's name. `make` reads that link, and so does `pack` with `-o pack`. It
+   exited with 2, said "foundry.lvl: access is denied", and told the user to edit package.stet. So
+   it does for a linked route, or one in a linked folder, with or without `--prune`.
+
+### For the owner to decide
+- **`--prune` can remove an original level for good.** It spares only this run's own LEVEL. With
+  `-o . --prune`, a second original, `hall.lvl`, was removed. So was `foundry.lvl` when LEVEL was a
+  practice level made from it, and when it was piped in as `cat foundry.lvl | … pack /dev/stdin …`.
+  Each was listed, and the exit code was 0. That's the ticket's rule, and README.md warns of it, but
+  an original can't be made again. `--prune` could refuse a FOLDER that holds one of its inputs,
+  which would cover the first two cases and settle the open question in NOTES.md.
+- **An original that's piped in can be overwritten too** (rule 7).
+  `cat foundry.lvl | … make /dev/stdin … -o foundry.lvl` replaced it. The program can't tell where a
+  pipe's bytes came from, so it could only refuse a level from a pipe.
+- **A drop onto a finely cut boulder is slow, though standing on it is instant.** Take a ball of
+  radius 32 on a floor, with 200,000 faces listed from the top down. `--start 0,0,65` takes 0.02 s,
+  and `--start 0,0,1000 --floor` takes 87 s to land there. A ball of radius 16 and 20,000 faces takes
+  3 s. It's the second slow case in README.md, but the last review thought it unlikely to matter
+  because standing on a boulder is quick, and that doesn't hold for a drop.
+- **A pack's memory grows with each split.** On a level of 200,000 pickups that the route takes,
+  `make` needs 120 MB, 20 splits 490 MB, and 100 splits 2.5 GB. 5,000 splits of the demo need 21 MB.
+- **A split's name of 252 to 255 characters is accepted, but NAME.lvl is too long for the disk.**
+  With a new FOLDER, `pack` saves the levels before it and exits with 3. With an existing one, it
+  exits with 2, and names no line. It could be a bad line.
+
 ## 2027-01-09: independent review, of f9e35e5
 **Tried.** 4,000 random levels and routes through the built program, against a model in another
 language: the saved bytes, each row's cause, `show` and back, and 1,648 cuts, some between two
