@@ -72,57 +72,57 @@ last explanation:
   with 3. The new levels stay.
 
 ## What's proved
+These proofs start from the level's walls and objects as they were read, and from the words on each
+line of a route or a file of splits. Getting that far is [only tested](#whats-only-tested).
+
 **The files**
-- `make` plays the route that it read on the level that it read, to the `--tick` that was given or
-  else the last touch. It saves the `--start` that was given, or with `--floor` its landing place,
-  and the `--facing`, in the `--out` file.
+- `make` plays your route on your level, up to `--tick` or else the last touch. It saves your
+  `--start` (or with `--floor`, where you land) and your `--facing` in the `--out` file.
 - If a route is accepted, each of its lines becomes one touch, with that line's tick and object.
-  Splitting the text into lines and words is only tested.
-- The file that `make` saves has the geometry of the file that it read, byte for byte. That it has
-  the same objects and links is only tested.
-- The start, states and events are saved in bytes that read back as the same ones, and the states
-  and events are ones that the level can have. Finding those bytes in the file, and its checksum,
-  are only tested.
-- `make`, `pack` and `build` save only after finding that the output isn't one of their inputs.
+- A practice level has the original's geometry, byte for byte. That it has the same objects and
+  links is only tested.
+- A practice level's start, states and events are saved in bytes that read back as the same ones,
+  and the states and events are ones that the level can have.
+- `make`, `pack` and `build` save only after checking that the output isn't one of their input
+  files. They can't tell which file a pipe was filled from.
 
 **The start**
-- Without `--floor`, `make` accepts a start just if the player's box fits the game's coordinates and
-  shares no volume with a wall, or with a door that the route leaves closed. So a blocked start is
-  refused, and a clear one isn't. That holds for any tree of planes, however thin or slanted a wall
-  is.
-- With `--floor`, there's room in that sense at every whole height from the given point straight
-  down to the saved one, and none a unit lower. The start is refused just if the given point is
-  blocked, or there's room all the way to the lowest coordinate.
+- Without `--floor`, `make` accepts a start if it's clear, and refuses it if it isn't. Clear means
+  that the player's box fits the game's coordinates, and overlaps no wall and no door that the route
+  leaves closed. That holds however thin or slanted a wall is.
+- With `--floor`, every whole height from the given point down to the saved one is clear, and one
+  unit lower isn't. The start is refused only if the given point isn't clear, or if the way is clear
+  right down to the lowest coordinate, which is what "no floor" means.
 - `build` judges the level's own start in the same way, with the doors as they begin.
-- A refusal's reason is true, and judging a point always ends, with no overflow or panic. A drop
-  always ends too, and says "no floor" only if there's none.
+- The check of a point gives a true reason for refusing it. That you're shown that reason is only
+  tested.
 
 **The pack**
 - If splits are accepted, each of their lines becomes one split, with that line's name, tick, point,
-  `floor` and facing, and no two names match. A touch is counted just if its object wasn't spent and
-  the player had any pickup that it needs. That those are the touches for which `make` has no note
-  is only tested.
-- Each file that `pack` saves is NAME.lvl in its folder, and has what the code behind `make` gives
-  for that split alone, from the level and the route that were read. If `pack` succeeds, it has
-  saved every split's level. Comparing the two commands' files and output is a test.
-- `pack` saves no file, removes none and creates no folder if it finds bad input or refuses a split.
+  `floor` and facing, and no two names match, even ignoring case.
+- `after` and `before` count each touch of an object, except when it was spent or the player lacked
+  a pickup that it needs. That `make` has a note for just those touches is only tested.
+- Each level is what the code behind `make` gives for that split alone, and is saved under that
+  split's name. That the two commands write the same file and explanation is only tested.
+- If `pack` succeeds, it has saved every split's level.
+- If `pack` finds bad input or refuses a split, it saves nothing, removes nothing and creates no
+  folder.
 
 **Pruning**
-- Only `pack --prune` removes a file. That leaves out the hidden temporary file that a save writes
-  first, which it clears away, as it does one that an interrupted save left.
-- Nothing is removed until every split's level has been saved. What's removed is NAME.lvl in FOLDER,
-  was listed there as an ordinary file, and was found not to be an input or standard output.
-- That NAME is never a split's. If it's a split's in another case, then the two files were listed
-  separately. So a level that was just saved stays, even on a disk that ignores case.
-- Every other level in the listing is picked as old. That each is then removed, their order and the
+- Only `pack --prune` removes a file, apart from the hidden temporary files that saving uses.
+- Nothing is removed until every split's level has been saved.
+- Only an old level is removed: an ordinary file in FOLDER, with a level's name that no split has.
+  It's first checked not to be an input file or standard output.
+- A level that was just saved stays, even on a disk that ignores case. The proof goes by file names.
+  That `pack` won't save through a symbolic link, which would put a level under another name, is
+  only tested.
+- No old level is overlooked when they're picked out. That each is then removed, their order and the
   `Removed` lines are only tested.
-- What `pack --prune` prints when it succeeds begins with the explanations that `pack` prints.
+- When `pack --prune` succeeds, its output begins with the explanations that `pack` prints.
 
 **The states and events**
 - The practice level has just the states and pending events that the game's rules give. That
   includes the order in which waiting counters fire, and in which delays go off on the same tick.
-  The proof takes the rules from src/rules.stet, which restates FORMAT.md a tick and a signal at a
-  time. That those two agree is only tested.
 - What was spent or taken in the original is still so. A one-time object is spent if the route
   touched it while the player had any pickup that it needs. Touching or signaling something that's
   spent changes nothing.
@@ -135,17 +135,22 @@ last explanation:
   all of it from the original (src/resume.stet). That the files are the same too is only tested, and
   so is a cut between two touches on one tick.
 
-The proofs are about runs that finish, and don't limit time or memory. Apart from judging a point,
-they don't rule out a panic: indexes, sums and a few preconditions are checked at run time.
+The proofs don't limit time or memory. Checking a point always ends without a crash, and a drop
+always ends. Elsewhere they cover only runs that finish: indexes, sums and a few preconditions are
+checked as the program runs, and it stops if one fails.
 
 ## What's only tested
-- That the rules in src/rules.stet are FORMAT.md's. The game is compared with a second model, on
-  random levels and on random races between counters and delays, and with cases worked by hand.
-- Reading and writing a level file's tree and objects, and refusing damaged files. The proofs about
-  walls and play start from the level as it was read.
+- That the game's rules in the proofs (src/rules.stet) are FORMAT.md's. The game is compared with a
+  second model, on random levels and on random races between counters and delays, and with cases
+  worked by hand.
+- Reading and writing a level file's tree, objects and checksum, finding where its start, states and
+  events begin, and refusing damaged files.
+- Splitting text into lines and words, and reading a point's `X,Y,Z`, the options and a level's
+  source.
+- Turning a split's name into the path FOLDER/NAME.lvl, for saving and for pruning.
 - That a good level, route or file of splits is accepted, and that `pack` names the first bad line
   or every refused split.
-- Reading a level's source and the options' text, `show`, the messages and the exit codes.
+- `show`, the messages and the exit codes.
 - The explanation accounts for every changed state and event, and names what caused each.
 - A crash or a failing disk leaves the old output or the whole new one, and neither `make` nor
   `pack` will put a level and the explanation in the same file or pipe.
