@@ -1,5 +1,35 @@
 # Reviews
 
+## 2027-01-09: independent review of explanations, chained levels and saving, of cc760ec
+**Tried.** 3,000 random levels whose objects are named like keywords, some with ticks near the
+largest. Each was cut up to four times, from the last practice level, with and without `--floor`.
+Every row and note of the 11,274 explanations agreed with a model in another language. Each of the
+2,742 whole chains ended in the same bytes as a single cut, and came back from `show` and `build`.
+Also odd command lines, names that aren't UTF-8, a FOLDER reached by `..` or a link, a write that
+fails partway, and 600 runs of `make`, four at once to one file, while their level was being
+rewritten: each saved a whole, right level or refused the input as damaged. Levels with 200,000
+links, events, counters or long names took under a second. A pack of 30 drops took under 2 s on
+rough ground of 131,072 faces, and 10 s in a cave of 200,000. A disk that ignores case and real file
+permissions still weren't tried.
+
+### Bugs
+1. **A failed write leaves half a level, if `--out` names its file as `/dev/fd/N` or `/dev/stdout`.**
+   This is a minor one, since few would save that way, and the failure is reported. With a practice
+   level in old.lvl, and a size limit standing in for a full disk, run
+   `prlimit --fsize=500 tmp/main make foundry.lvl route.txt --start 64,256,0 -o /dev/fd/3 3<>old.lvl`.
+   It should leave the old level or the whole new one (rule 7, and README.md on a failing disk), as
+   `-o old.lvl` does. It exited with 3, and left 500 bytes that `show` calls damaged, so the old
+   level was lost. `build foundry.txt -o /dev/stdout > x.lvl` left 500 bytes too.
+
+The bug in the review below, with a linked input in FOLDER, hasn't been fixed.
+
+### For the owner to decide
+- **Working from a practice level can overwrite its original, with no warning** (rule 7). With
+  jump.lvl made from foundry.lvl, `make jump.lvl … -o foundry.lvl` replaced the original. So did
+  `pack jump.lvl … -o .` with a split called `foundry`, without `--prune`. NOTES.md allows it, since
+  only the run's own inputs are spared. `make` and `pack` could ask for a flag before they replace a
+  level in which nothing has happened yet.
+
 ## 2027-01-09: independent review of floors, packs and pruning, of 98de45f
 **Tried.** 6,000 random levels, routes, splits and old folders through the built `pack`, against an
 exact model in another language. 1,886 packs were accepted, with 4,417 levels and 3,363 drops, and
