@@ -480,19 +480,23 @@ const drop_explained = """
 
 const prune_hall = "pack hall.lvl route.txt splits.txt -o pack --prune"
 
-// Runs a test's commands on a machine that has `prune_hall`'s inputs, with one split, `gate`.
+// Runs a test's commands on a machine that has `prune_hall`'s inputs, with one split, `gate`, and a
+// practice level that was made from them, `stale`.
 fn in_hall(scene: fn()) {
   with_tool(() => {
     write_file("hall.txt", hall)
     write_file("route.txt", "30 lever\n")
     write_file("splits.txt", gate_split)
     expect run_command("build hall.txt -o hall.lvl") == CommandResult {}
+    expect run_command("make hall.lvl route.txt --start 400,50,0 -o stale").exit_code == 0
     scene()
   })
 }
 
+fn bytes_of(path: Str) -> List<u8> { read_file_bytes(path) else panic("there's no {path}") }
+
 fn put_in_pack(names: [Str]) {
-  for name in names { write_file("pack/{name}", "x\n") }
+  for name in names { write_file("pack/{name}", bytes_of("stale")) }
 }
 
 fn is_in_pack(name: Str) -> Bool { read_file_bytes("pack/{name}") is not none }
@@ -530,7 +534,7 @@ test "--prune removes the levels of splits that were renamed or dropped, and not
     write_file("splits.txt", gate_split)
     expect run_command("pack hall.lvl route.txt splits.txt --prune --out pack")
       == CommandResult { stdout: "{gate_explained}\nRemoved slope.lvl.\n" }
-    for name in others { expect read_file_bytes("pack/{name}") == "x\n".bytes }
+    for name in others { expect read_file_bytes("pack/{name}") == bytes_of("stale") }
   })
 }
 

@@ -53,9 +53,20 @@ END
 timeout 60 "$PROGRAM" pack level route splits -o pack > explanation
 cmp again pack/early.lvl
 
-# Prune a folder of 20,000 old levels.
-awk 'BEGIN { for (i = 0; i < 20000; i++) print "pack/old" i ".lvl" }' > old
-while read -r file; do : > "$file"; done < old
+# Prune some old levels of that size.
+for name in a b c; do cp again pack/$name.lvl; done
 timeout 60 "$PROGRAM" pack level route splits -o pack --prune > pruned
-{ cat explanation; echo; LC_ALL=C sort old | sed 's|pack/\(.*\)|Removed \1.|'; } | cmp - pruned
+{ cat explanation; echo; printf 'Removed %s.lvl.\n' a b c; } | cmp - pruned
 test "$(cd pack && echo *)" = 'early.lvl first.lvl'
+
+# Prune a folder of 20,000 small ones. The shell's own printf writes each, which is quicker than cp.
+printf 'empty\nstart 0,0,0 facing 0\n' > source
+echo 'only tick 0 1,0,0' > splits
+"$PROGRAM" build source -o room
+"$PROGRAM" pack room /dev/null splits -o rooms > explanation
+escaped=$(od -An -v -to1 rooms/only.lvl | tr -d '\n' | tr ' ' '\\')
+awk 'BEGIN { for (i = 0; i < 20000; i++) print "rooms/old" i ".lvl" }' > old
+while read -r file; do printf "$escaped" > "$file"; done < old
+timeout 60 "$PROGRAM" pack room /dev/null splits -o rooms --prune > pruned
+{ cat explanation; echo; LC_ALL=C sort old | sed 's|rooms/\(.*\)|Removed \1.|'; } | cmp - pruned
+test "$(cd rooms && echo *)" = only.lvl

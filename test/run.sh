@@ -92,7 +92,7 @@ cmp plain/a.lvl linked/a.lvl
 
 # Pruning goes by a link to the folder, but leaves each link in it, and all that isn't a plain file.
 mkdir -p old/empty.lvl old/full.lvl
-touch old/full.lvl/deep.lvl "old/$(printf '\377').lvl" old/Z.lvl old/_.lvl old/c.lvl old/c-2.lvl old/-.lvl
+for name in full.lvl/deep "$(printf '\377')" Z _ c c-2 -; do cp jump.lvl "old/$name.lvl"; done
 mkfifo old/pipe.lvl
 ln -s c.lvl old/inward.lvl
 ln -s ../jump.lvl old/outward.lvl
