@@ -1,4 +1,5 @@
 // These tests run the real main on a simulated machine.
+import file_details
 import random
 import server/scenarios {
   CommandResult, check_all_or_nothing, read_file_bytes, run_command, set_disk_fault, write_file,
@@ -523,18 +524,92 @@ test "--prune removes the levels of splits that were renamed or dropped, and not
     expect refused.exit_code == 1 and refused.stdout == "" and refused.stderr.contains("shut")
     expect run_command("pack hall.lvl route.txt hall.txt -o pack --prune").exit_code == 2
 
-    expect run_command(prune_hall) == CommandResult {
-      stdout: "{explained}\nRemoved Zed.lvl.\nRemoved ramp-2.lvl.\nRemoved ramp.lvl.\n",
-    }
+    expect run_command(prune_hall) == CommandResult { stdout: "{explained}\nRemoved ramp.lvl.\n" }
 
     expect ["gate", "slope"].map(name => read_file_bytes("pack/{name}.lvl")) == unpruned
-    expect not ["Zed.lvl", "ramp-2.lvl"].any(name => is_in_pack(name))
+    expect ["Zed.lvl", "ramp-2.lvl"].all(name => is_in_pack(name))
     expect run_command("show pack/ramp.lvl") == failed(2, "pack/ramp.lvl: no such file or folder")
 
     write_file("splits.txt", gate_split)
     expect run_command("pack hall.lvl route.txt splits.txt --prune --out pack")
       == CommandResult { stdout: "{gate_explained}\nRemoved slope.lvl.\n" }
     for name in others { expect read_file_bytes("pack/{name}") == bytes_of("stale") }
+  })
+}
+
+const keep = """
+  plane 0,0,1 0
+  solid
+  empty
+  pickup key 100,0,0 120,20,20
+  open gate
+  door gate 200,0,0 210,100,100
+  start 50,50,0 facing 0
+
+  """
+
+// Runs a test's commands on a machine whose folder `game` has two originals, keep.lvl and cave.lvl,
+// a file that's no level, and three levels that were made from keep.lvl.
+fn in_game(scene: fn()) {
+  with_tool(() => {
+    write_file("keep.txt", keep)
+    write_file("cave.txt", keep.replace("0,0,1 0", "0,0,1 -10").replace("start 50", "start 60"))
+    write_file("route.txt", "30 key\n")
+    write_file("game/scrap.lvl", "not a level\n")
+    write_file("first.txt", "early tick 10 70,50,0\nmid after key 150,50,0\nlate tick 60 300,50,0")
+    expect run_command("build keep.txt -o game/keep.lvl") == CommandResult {}
+    expect run_command("build cave.txt -o game/cave.lvl") == CommandResult {}
+    expect removed_by("pack game/keep.lvl route.txt first.txt -o game --prune") == []
+    scene()
+    for name in ["keep", "cave", "scrap"] { expect read_file_bytes("game/{name}.lvl") is not none }
+  })
+}
+
+// Runs a `pack` that has to succeed, and returns the names that it lists as removed.
+fn removed_by(command: Str) -> List<Text> {
+  result = run_command(command)
+  expect result.exit_code == 0 and result.stderr == ""
+  result.stdout.lines().filter_map(line => line.strip_prefix("Removed ")?.strip_suffix(".lvl."))
+}
+
+test "--prune from a practice level keeps its original, and the levels from before it"
+    with scenarios {
+  in_game(() => {
+    write_file("rest.txt", "# nothing more\n")
+    write_file("second.txt", "last tick 5 400,50,0\n")
+    expect run_command("pack game/mid.lvl rest.txt second.txt -o game --prune") == CommandResult {
+      stdout: """
+        == last ==
+        The practice level begins at tick 5 of the route.
+
+        start  150,50,0 -> 400,50,0  as you asked
+
+        Removed late.lvl.
+
+        """,
+    }
+  })
+}
+
+test "--prune keeps a copy of the level that it was given" with scenarios {
+  in_game(() => {
+    write_file("copy.lvl", bytes_of("game/keep.lvl"))
+    write_file("third.txt", "turned after key 150,50,0 facing 359\n")
+    expect removed_by("pack copy.lvl route.txt third.txt -o game --prune")
+      == ["early", "late", "mid"]
+  })
+}
+
+test "--prune stops at an old level that it can't read" with scenarios {
+  in_hall(() => {
+    put_in_pack(["a.lvl", "b.lvl", "c.lvl"])
+    scenarios.main_host().run_function(() => file_details.chmod("pack/b.lvl", 0o200))
+    expect run_command(prune_hall) == CommandResult {
+      ..failed(3, "pack/b.lvl: access is denied"),
+      stdout: "{gate_explained}\nRemoved a.lvl.\n",
+    }
+
+    expect is_in_pack("b.lvl") and is_in_pack("c.lvl")
   })
 }
 

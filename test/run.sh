@@ -120,6 +120,12 @@ ln -s home/foundry.lvl original
 test "$(cd home && echo *)" = 'a.lvl b.lvl foundry.lvl log.lvl'
 test "$(grep Removed home/log.lvl)" = 'Removed jump.lvl.'
 
+# So does an original that's piped in, and a file that's no level and wouldn't fit in memory.
+truncate -s 100G home/huge.lvl
+cat home/foundry.lvl | "$PROGRAM" pack /dev/stdin "$demo/route.txt" two -o home --prune > out
+test "$(cd home && echo *)" = 'a.lvl b.lvl foundry.lvl huge.lvl log.lvl'
+rm home/huge.lvl
+
 expect_exit 0 "$PROGRAM" pack --help
 expect_text out --prune
 
