@@ -223,6 +223,16 @@ fn make_pack(
     }
   }
 
+  // What's removed was read as a whole level that could have been made from the one that was given,
+  // and isn't a copy of that one.
+  claim before io.remove(gone, _) {
+    any level_file.decode(given) returned original {
+      was_read(level_path, given) and any level_file.decode(file) returned found {
+        was_read(gone, file) and file != given and prune.could_follow(found.level, original.level)
+      }
+    }
+  }
+
   // An input is never lost, and nor is the explanation.
   claim before io.remove(gone, _) {
     is_none_of(level_path, route_path, splits_path, gone)
@@ -355,6 +365,10 @@ spec fn is_none_of(level_path: Path, route_path: Path, splits_path: Path, out: P
 
 spec fn is_level_in(path: Path, original: LevelFile) -> Bool {
   any io.read(from, _) returned file { from == path and level_file.decode(file) returned original }
+}
+
+spec fn was_read(path: Path, file: [u8]) -> Bool {
+  any io.read(from, _) returned contents { from == path and contents == file }
 }
 
 spec fn is_route_in(path: Path, objects: [Object], taken: Route) -> Bool {

@@ -1,9 +1,10 @@
 // These tests run the real main on a simulated machine.
 import file_details
-import random
+import random { Rng }
 import server/scenarios {
   CommandResult, check_all_or_nothing, read_file_bytes, run_command, set_disk_fault, write_file,
 }
+import ./samples
 
 const foundry: [u8] = embed "../demo/foundry.txt"
 const foundry_route: [u8] = embed "../demo/route.txt"
@@ -597,6 +598,63 @@ test "--prune keeps a copy of the level that it was given" with scenarios {
     write_file("third.txt", "turned after key 150,50,0 facing 359\n")
     expect removed_by("pack copy.lvl route.txt third.txt -o game --prune")
       == ["early", "late", "mid"]
+  })
+}
+
+// The ticket's rule, going by what `show` prints.
+fn could_be_made_from(path: Str, given: Str) -> Bool {
+  (shown, shown_given) = (run_command("show {path}"), run_command("show {given}"))
+  used_up = shown_given.stdout.lines()
+    .filter(line => line.words().list() is ["state", _, "spent" | "taken"])
+  shown.exit_code == 0
+    and shown.stdout.cut_text("\nstart ").0 == shown_given.stdout.cut_text("\nstart ").0
+    and used_up.all(line => shown.stdout.lines().has(line))
+    and bytes_of(path) != bytes_of(given)
+}
+
+// Changes one thing about a level, or damages its file.
+fn altered(edit rng: Rng, file: [u8]) -> List<u8> {
+  whole = level_file.decode(file).level
+  var tree = copy whole.tree, objects = copy whole.objects, damaged = copy file
+  id = rng.below(objects.size)
+  match rng.below(5) {
+    0 => tree = geometry.Tree.of([:solid]) else panic("one leaf is a tree")
+    1 => objects[id].name = "other"
+    2 => _ = objects[id].links.pop()
+    3 => return copy file[..rng.below(file.size)]
+    else => {
+      damaged[rng.below(file.size)] ^= 1
+      return damaged
+    }
+  }
+
+  level_file.encode(level.Level(tree, objects, whole.opening))
+}
+
+test "--prune removes just the old levels that could have been made from the given one" (seed: u64)
+    with scenarios {
+  var rng = random.new(seed)
+  with_tool(() => {
+    // A family of levels, each cut from an earlier one, and an altered copy of each.
+    played = samples.random_level(edit rng)
+    write_file("pack/cut0.lvl", level_file.encode(played))
+    for id in 1..4 {
+      write_file("run", samples.route_text(samples.random_touches(edit rng, played)))
+      options = "--tick {rng.below(10)} --start {rng.between(100, 101)},0,0 -o pack/cut{id}.lvl"
+      expect run_command("make pack/cut{rng.below(id)}.lvl run {options}").exit_code == 0
+    }
+
+    for id in 0..4 {
+      write_file("pack/odd{id}.lvl", altered(edit rng, bytes_of("pack/cut{id}.lvl")))
+    }
+
+    names = ["cut", "odd"].flat_map(kind => List.filled_by(4, id => "{kind}{id}"))
+    write_file("given", bytes_of("pack/cut{rng.below(4)}.lvl"))
+    write_file("splits", "new tick 0 200,0,0")
+
+    expected = names.filter(name => could_be_made_from("pack/{name}.lvl", "given"))
+    expect removed_by("pack given run splits -o pack --prune") == expected
+    expect names.filter(name => not is_in_pack("{name}.lvl")) == expected
   })
 }
 

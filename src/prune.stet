@@ -1,6 +1,7 @@
 // Picks out the levels in a pack's folder that belong to no split.
 import io
-import ./level { Name }
+import ./game
+import ./level { Level, Name }
 
 // `listing` is the folder once the levels called `saved` are in it. The result keeps its order.
 pub fn old_levels(listing: [io.Entry], saved: [Name]) -> List<Name> {
@@ -55,4 +56,11 @@ fn level_name(entry: io.Entry) -> Name? {
 
   if entry.stat.kind is not :file { return none }
   Name.of(try entry.name.strip_suffix(".lvl"))
+}
+
+// Whether `later` has the same walls, objects and links, and has used up all that `earlier` had.
+pub spec fn could_follow(later: Level, earlier: Level) -> Bool {
+  later.tree.nodes == earlier.tree.nodes
+    and later.objects == earlier.objects
+    and game.stays_spent(earlier.opening.statuses, later.opening.statuses)
 }
