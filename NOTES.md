@@ -1,10 +1,7 @@
 # Notes
 
 ## Open questions
-- **Should `--prune` remove a file that the run itself uses?** With `pack hall.lvl … -o . --prune`,
-  the original is an old level by its name. Removing it would break rule 7, so it stays, and the
-  other old levels go. A route or a file of splits with such a name stays too, and so does the file
-  that standard output goes to (rule 6). Nothing is printed about them. `pack` could refuse instead.
+None.
 
 ## Rules that must always hold
 1. My practice level has the original's geometry, byte for byte.
@@ -21,6 +18,7 @@
 10. If any split is bad or refused, my old pack is untouched.
 11. Pruning never removes a level that this run has just saved.
 12. Without `--prune`, no file is ever removed.
+13. Pruning removes only levels that could have been made from the level that I gave.
 
 ## Other rules
 FORMAT.md has the game's own rules and the layout of each file.
@@ -50,6 +48,9 @@ FORMAT.md has the game's own rules and the layout of each file.
 - Levels are saved, and old ones removed, before anything is printed. That stays done even if
   printing fails.
 - `--prune` knows an input or standard output by any name, so a hard link to one stays too.
+- `--prune` compares only what's spent or taken, and a counter that has fired is spent. It doesn't
+  ask whether a route could lead to an old level's doors, counts or events.
+- An old level that's gone by the time that `--prune` reads it isn't an error, and isn't listed.
 - On a disk that ignores case, the split `gate` may be saved in an existing `Gate.lvl`, which then
   stays (rule 11). Where they're two files, `Gate.lvl` is an old level.
 - If pruning fails, the new levels are still explained (rule 6), and the old ones that were removed

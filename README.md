@@ -64,12 +64,24 @@ last explanation:
     Removed valve.lvl.
 
 - An old level is an ordinary file directly in FOLDER, called NAME.lvl, where NAME is spelled like a
-  split's name but no split has it. Case matters, and what the file holds doesn't. **So any other
-  level that you keep there is removed too,** even one from `make` or `build`.
-- All else stays, such as `gate.LVL`, `gate.lvl.bak`, `my best.lvl`, symbolic links and folders. So
-  do this run's LEVEL, ROUTE and SPLITS, and the file that its output goes to, whatever their names.
-- If FOLDER can't be listed or an old level can't be removed, `pack` stops there, names it and exits
-  with 3. The new levels stay.
+  split's name but no split has it. Case matters.
+- It's removed only if it could have been made from LEVEL. That means that it's a whole level with
+  LEVEL's geometry, objects and links, that all that's spent or taken in LEVEL is so in it too, and
+  that it isn't a byte-for-byte copy of LEVEL.
+- All else stays, with nothing printed: other levels, files that are no levels, `gate.LVL`,
+  `gate.lvl.bak`, `my best.lvl`, symbolic links and folders. So do this run's LEVEL, ROUTE and
+  SPLITS, and the file that its output goes to, whatever their names.
+- If FOLDER can't be listed, or an old level can't be read or removed, `pack` stops there, names it
+  and exits with 3. The new levels stay.
+
+A level's file doesn't say where it came from, so that rule has limits:
+- **An original can still be removed,** if LEVEL is a practice level made from it in which nothing
+  more has been spent or taken. So can one that differs from LEVEL only in its start, states or
+  events, unless it has something left that's spent or taken in LEVEL. A level that you made from
+  LEVEL with `make` is removed too.
+- **A stale level stays** if it was made before LEVEL's geometry, objects or links were edited, if it
+  has something left that's spent or taken in LEVEL, if it's damaged, or if it's the same as LEVEL
+  byte for byte.
 
 ## What's proved
 These proofs start from the level's walls and objects as they were read, and from the words on each
@@ -113,11 +125,13 @@ line of a route or a file of splits. Getting that far is [only tested](#whats-on
 - Nothing is removed until every split's level has been saved.
 - Only an old level is removed: an ordinary file in FOLDER, with a level's name that no split has.
   It's first checked not to be an input file or standard output.
+- What's removed was read as a whole level with LEVEL's walls, objects and links, in which all that's
+  spent or taken in LEVEL is so too, and its bytes weren't LEVEL's.
 - A level that was just saved stays, even on a disk that ignores case. The proof goes by file names.
   That `pack` won't save through a symbolic link, which would put a level under another name, is
   only tested.
-- No old level is overlooked when they're picked out. That each is then removed, their order and the
-  `Removed` lines are only tested.
+- No old level is overlooked when they're picked out. That each is then removed if it could have been
+  made from LEVEL, their order and the `Removed` lines are only tested.
 - When `pack --prune` succeeds, its output begins with the explanations that `pack` prints.
 
 **The states and events**

@@ -34,7 +34,7 @@ data MakeOptions {
 
 data PackOptions {
   out: cli.File,  // the folder to write each NAME.lvl in
-  prune: Bool,    // then remove each NAME.lvl there that no split is named for
+  prune: Bool,    // then remove the others there that could have been made from LEVEL
 }
 
 data BuildOptions {
@@ -278,7 +278,16 @@ fn make_pack(
   save_pack(folder, original, entries)
   var removed = List<Name>()
   if should_prune {
-    prune_pack(level_path, route_path, splits_path, folder, entries, edit removed) catch failure {
+    prune_pack(
+      level_path,
+      route_path,
+      splits_path,
+      folder,
+      file,
+      original,
+      entries,
+      edit removed,
+    ) catch failure {
       // What was saved and removed is still reported, if it can be.
       print(pack_report(entries, removed)) catch _ {}
       fail failure
@@ -311,6 +320,8 @@ fn prune_pack(
   route_path: Path,
   splits_path: Path,
   folder: Path,
+  given: [u8],
+  original: LevelFile,
   entries: [pack.Entry],
   edit removed: List<Name>,
 ) {
@@ -322,6 +333,12 @@ fn prune_pack(
     }
 
     if is_kept { continue }
+    can_go = holds_level_from(path, given, original) catch e {
+      if e.reason is :missing { continue }  // Another run has removed it.
+      fail Failure.write_failed(e.unquoted())
+    }
+
+    if not can_go { continue }
 
     // A durable removal can fail once the file is gone, which would leave it out of `removed`.
     io.remove(path, durable: false) catch e { fail Failure.write_failed(e.unquoted()) }
@@ -337,6 +354,16 @@ fn is_in_use(level_path: Path, route_path: Path, splits_path: Path, path: Path) 
     or io.is_same_file(route_path, path)
     or io.is_same_file(splits_path, path)
     or io.is_same_file(standard_output(), path)
+}
+
+// Whether the file is a level that could have been made from `original`, whose bytes are `given`.
+fn holds_level_from(path: Path, given: [u8], original: LevelFile) -> Bool {
+  // Any other file may be huge, so it's only read in full if it begins as such a level would.
+  if io.open(path).read_exact(0, original.fixed_bytes.size) != original.fixed_bytes { return false }
+
+  file = io.read(path)
+  found = level_file.decode(file) catch _ { return false }
+  file != given and prune.could_be_made_from(found.level, original.level)
 }
 
 fn pack_report(entries: [pack.Entry], removed: [Name]) -> Text {

@@ -1,4 +1,4 @@
-// Picks out the levels in a pack's folder that belong to no split.
+// Picks out the levels in a pack's folder that belong to no split, and says which of them may go.
 import io
 import ./game
 import ./level { Level, Name }
@@ -56,6 +56,17 @@ fn level_name(entry: io.Entry) -> Name? {
 
   if entry.stat.kind is not :file { return none }
   Name.of(try entry.name.strip_suffix(".lvl"))
+}
+
+pub fn could_be_made_from(later: Level, earlier: Level) -> Bool {
+  claim result == could_follow(later, earlier)
+
+  if later.tree.nodes != earlier.tree.nodes or later.objects != earlier.objects { return false }
+  for id, status in earlier.opening.statuses {
+    if status is :spent and later.opening.statuses[id] is not :spent { return false }
+  }
+
+  true
 }
 
 // Whether `later` has the same walls, objects and links, and has used up all that `earlier` had.
