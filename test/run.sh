@@ -57,6 +57,18 @@ done
 make_jump -o /dev/null > /dev/null
 "$PROGRAM" build "$demo/foundry.txt" -o /dev/stdout | cmp - foundry.lvl
 
+# A file that's named by its descriptor can't be replaced in one step, so it's refused.
+cp jump.lvl old.lvl
+expect_exit 2 prlimit --fsize=500 \
+  "$PROGRAM" make foundry.lvl "$demo/route.txt" --start 64,256,0 -o /dev/fd/3 3<> old.lvl
+expect_text err "/dev/fd/3 can't be saved safely"
+cmp jump.lvl old.lvl
+expect_exit 2 prlimit --fsize=500 "$PROGRAM" build "$demo/foundry.txt" -o /dev/stdout
+test ! -s out
+append_level() { "$PROGRAM" build "$demo/foundry.txt" -o /dev/stdout >> old.lvl; }
+expect_exit 2 append_level
+cmp jump.lvl old.lvl
+
 pack() { "$PROGRAM" pack foundry.lvl "$demo/route.txt" "$@"; }
 
 expect_exit 0 pack "$demo/splits.txt" -o packs/foundry
