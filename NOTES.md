@@ -1,7 +1,9 @@
 # Notes
 
 ## Open questions
-None.
+- **Should an error go unprinted if standard error is the output file?** With
+  `-o /dev/stderr 2>> x.lvl`, the run is refused and no level is written, but the message is added
+  to x.lvl, like any other that's sent there. Keeping rule 14 even then would mean failing silently.
 
 ## Rules that must always hold
 1. My practice level has the original's geometry, byte for byte.
@@ -19,6 +21,7 @@ None.
 11. Pruning never removes a level that this run has just saved.
 12. Without `--prune`, no file is ever removed.
 13. Pruning removes only levels that could have been made from the level that I gave.
+14. However I name the output file, it's left as it was, or is the whole new level.
 
 ## Other rules
 FORMAT.md has the game's own rules and the layout of each file.
@@ -41,6 +44,7 @@ FORMAT.md has the game's own rules and the layout of each file.
 - `--out` replaces a file that's there, unless it's one of the inputs. `make` also refuses the file
   or pipe that its standard output goes to.
 - `pack` refuses those too, as its folder or as any of its levels.
+- An `--out` in /dev or /sys is refused even if it doesn't exist yet. /dev/shm is an ordinary folder.
 - `pack` doesn't write through a symbolic link that has a level's name. One that leads out of the
   folder is bad input, and any other can't be written.
 - In a split, `floor` comes before `facing`.

@@ -33,6 +33,11 @@ with more rows between:
   touches. So one route serves for every part of a run. It's the tick of the last touch by default.
 - `--facing DEGREES` turns the player, who otherwise faces as in the original.
 
+`--out` replaces a file that's there, unless it's one of the run's inputs or the explanation goes to
+it. **That file could be an original level,** even the one that LEVEL was made from or piped in from,
+and nothing warns you. Give a file by its ordinary path: as /dev/stdout or /dev/fd/3 it couldn't be
+replaced in one step, so it's refused. /dev/null works, and so does `build -o /dev/stdout` into a pipe.
+
 The exit code is 1 for a start that's refused, 2 for a bad command line or input, and 3 if output
 couldn't be written, or a pack couldn't be pruned.
 
@@ -51,6 +56,8 @@ Those are from the demo's splits:
 [FORMAT.md](FORMAT.md#splits) has the details. Each level is saved as FOLDER/NAME.lvl, and is just
 what `make` would write. The folder is created if it's missing, and without `--prune` its other files
 are left alone. Then each level's explanation is printed, under the line `== NAME ==`.
+As with `--out`, **a split replaces any file of its name, even an original level,** unless it's one
+of the run's inputs or the explanation goes to it.
 
 Nothing is written if any split is bad (exit code 2, with the first bad line) or refused (1, with
 every refused split). If writing fails (3), each file is as it was, or is the whole new level.
@@ -166,8 +173,8 @@ checked as the program runs, and it stops if one fails.
   or every refused split.
 - `show`, the messages and the exit codes.
 - The explanation accounts for every changed state and event, and names what caused each.
-- A crash or a failing disk leaves the old output or the whole new one, and neither `make` nor
-  `pack` will put a level and the explanation in the same file or pipe.
+- A crash or a failing disk leaves the old output or the whole new one, however it's named. Neither
+  `make` nor `pack` will put a level and the explanation in the same file or pipe.
 - Pruning stops at the first failure, names the folder or the file, and lists what it had removed.
 
 ## Speed

@@ -59,7 +59,8 @@ type Failure =
   | bad_input(Text)
   | write_failed(Text)
 
-// Files are only written by `io.save`, which is all or nothing.
+// Files are only written by `io.save`, which is all or nothing, apart from what
+// `refuse_writing_in_place` rules out.
 claim never uses files except [files.read, io.save, io.make_folders, io.remove, io.sync]
 
 // Only `pack --prune` removes a file.
@@ -156,6 +157,7 @@ fn make(level_path: Path, route_path: Path, options: MakeOptions) {
   refuse_to_overwrite(level_path, out)
   refuse_to_overwrite(route_path, out)
   refuse_standard_output(out)
+  refuse_writing_in_place(out)
 
   file = read(level_path)
   original = level_file.decode(file) catch e { fail Failure.bad_input("{level_path}: {e}") }
@@ -263,6 +265,7 @@ fn make_pack(
   }
 
   refuse_as_pack_output(level_path, route_path, splits_path, folder)
+  refuse_writing_in_place(folder)
   for at, split in wanted {
     invariant every done in wanted[..at] {
       is_none_of(level_path, route_path, splits_path, level_in(folder, done.name))
@@ -430,6 +433,7 @@ fn build(source_path: Path, out: Path) {
   }
 
   refuse_to_overwrite(source_path, out)
+  refuse_writing_in_place(out)
   text = read_text(source_path)
   parsed = source.parse(text) catch e { fail Failure.bad_input("{source_path}: {e}") }
   position = parsed.opening.start.position
@@ -468,6 +472,22 @@ fn refuse_standard_output(out: Path) {
       "{out} is standard output, where the explanation goes, so it can't be --out"
     )
   }
+}
+
+// `io.save` writes straight into whatever is spelled as being in /dev or /sys, other than /dev/shm.
+// That suits a pipe or a device, but could leave a file with half a level.
+fn refuse_writing_in_place(out: Path) {
+  spelled = out.display()
+  parts = spelled.split('/').filter(part => part != "" and part != ".")
+  is_in_place =
+    spelled.starts_with("/") and parts is ["dev" | "sys", ..] and parts is not ["dev", "shm", ..]
+  if not is_in_place { return }
+
+  found = io.stat(out) catch e { fail Failure.bad_input(e.unquoted()) }
+  if found is some(target) and target.kind is :pipe | :socket | :char_device { return }
+  fail Failure.bad_input(
+    "{out} can't be saved safely by that name, so give --out its ordinary path"
+  )
 }
 
 fn standard_output() -> Path { "/dev/stdout" }

@@ -162,6 +162,15 @@ test "whatever fails, make writes a whole level or nothing" with scenarios {
   with_tool(() => check_all_or_nothing("make level route --start 64,64,0 -o out"))
 }
 
+test "an output that only looks like a device's is saved" with scenarios {
+  with_tool(() => {
+    out = each("dev/out", "/devel/out", "/dev/shm/out", "/tmp/sys/out")
+    write_file(out, "old")
+    expect run_command("build source -o {out}") == CommandResult {}
+    expect read_file_bytes(out) == read_file_bytes("level")
+  })
+}
+
 // ## The floor
 
 const yard = """
