@@ -97,10 +97,16 @@ done
 expect_exit 2 pack two -o /dev/stdout
 expect_text err 'is standard output'
 ln -s a.lvl linked/b.lvl
-expect_exit 3 pack two -o linked
-expect_text err linked/b.lvl
-expect_exit 0 pack two -o plain
-cmp plain/a.lvl linked/a.lvl
+expect_exit 2 pack two -o linked
+test "$(cat err)" = "practice: linked/b.lvl is a symbolic link, so a level can't be saved there"
+test ! -e linked/a.lvl
+
+# An input may be a link in the folder.
+mkdir beside
+ln -s ../foundry.lvl beside/foundry.lvl
+(cd beside && pack "$demo/splits.txt" -o . > ../out)
+test "$(cd beside && echo *)" = 'crusher.lvl foundry.lvl gate.lvl ledge.lvl ramp.lvl valve.lvl'
+cmp jump.lvl beside/crusher.lvl
 
 # Pruning goes by a link to the folder, but leaves each link in it, and all that isn't a plain file.
 mkdir -p old/empty.lvl old/full.lvl
@@ -121,7 +127,7 @@ test -f jump.lvl
 mkdir renamed
 cp jump.lvl renamed/c.lvl
 ln -s c.lvl renamed/b.lvl
-expect_exit 3 pack two -o renamed --prune
+expect_exit 2 pack two -o renamed --prune
 cmp jump.lvl renamed/c.lvl
 
 # The original stays, even if it's given by a link, and so does the explanation.
