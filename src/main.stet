@@ -1,5 +1,6 @@
 // The command line. This is the only module that reads or writes files.
 import cli
+import file_details
 import io
 import system
 import ./explain
@@ -207,6 +208,13 @@ fn make_pack(
 
   claim before io.save(to, _, _) { is_none_of(level_path, route_path, splits_path, to) }
 
+  // No level is saved until the names of all of them have been found not to be symbolic links.
+  claim before io.save(_, _, _) {
+    any pack.make returned entries {
+      every entry in entries { is_no_link(level_in(folder, entry.name)) }
+    }
+  }
+
   // Nothing is removed until every level has been saved, and then only an old level of the
   // folder's.
   claim before io.list(_) {
@@ -391,6 +399,12 @@ spec fn is_none_of(level_path: Path, route_path: Path, splits_path: Path, out: P
   io.is_same_file(level_path, out) returned false
     and io.is_same_file(route_path, out) returned false
     and io.is_same_file(splits_path, out) returned false
+}
+
+spec fn is_no_link(path: Path) -> Bool {
+  any file_details.metadata(looked_at, follow) returned found {
+    looked_at == path and not follow and found?.kind != :link
+  }
 }
 
 spec fn is_level_in(path: Path, original: LevelFile) -> Bool {
