@@ -17,7 +17,7 @@
    whatever the other splits are.
 9. With the floor asked for, I stand on the first thing under my start. I never fall through
    anything, however thin, and never hang in the air.
-10. If any split is bad or refused, my old pack is untouched.
+10. If any split is bad or refused, or its level's name is a link, my old pack is untouched.
 11. Pruning never removes a level that this run has just saved.
 12. Without `--prune`, no file is ever removed.
 13. Pruning removes only levels that could have been made from the level that I gave.
@@ -45,8 +45,8 @@ FORMAT.md has the game's own rules and the layout of each file.
   or pipe that its standard output goes to.
 - `pack` refuses those too, as its folder or as any of its levels.
 - An `--out` in /dev or /sys is refused even if it doesn't exist yet. /dev/shm is an ordinary folder.
-- `pack` doesn't write through a symbolic link that has a level's name. One that leads out of the
-  folder is bad input, and any other can't be written.
+- Of several symbolic links that have splits' names, `pack` names the first. A bad line comes before
+  it, and a refused start after.
 - In a split, `floor` comes before `facing`.
 - `pack` saves its levels in the order given, and stops at the first that can't be written.
 - Levels are saved, and old ones removed, before anything is printed. That stays done even if

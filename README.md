@@ -59,8 +59,10 @@ are left alone. Then each level's explanation is printed, under the line `== NAM
 As with `--out`, **a split replaces any file of its name, even an original level,** unless it's one
 of the run's inputs or the explanation goes to it.
 
-Nothing is written if any split is bad (exit code 2, with the first bad line) or refused (1, with
-every refused split). If writing fails (3), each file is as it was, or is the whole new level.
+Nothing is written if any split is bad (exit code 2, with the first bad line), if its FOLDER/NAME.lvl
+is a symbolic link (2), or if it's refused (1, with every refused split). If writing fails (3), each
+file is as it was, or is the whole new level. The inputs are read wherever their links lead, but
+nothing is written or removed outside FOLDER.
 
 ### Clearing out old levels
 A split that's renamed or dropped leaves its level behind. With `--prune`, once every split's level
@@ -126,6 +128,7 @@ line of a route or a file of splits. Getting that far is [only tested](#whats-on
 - If `pack` succeeds, it has saved every split's level.
 - If `pack` finds bad input or refuses a split, it saves nothing, removes nothing and creates no
   folder.
+- No level is saved until every split's FOLDER/NAME.lvl has been checked not to be a symbolic link.
 
 **Pruning**
 - Only `pack --prune` removes a file, apart from the hidden temporary files that saving uses.
@@ -135,8 +138,6 @@ line of a route or a file of splits. Getting that far is [only tested](#whats-on
 - What's removed was read as a whole level with LEVEL's walls, objects and links, in which all that's
   spent or taken in LEVEL is so too, and its bytes weren't LEVEL's.
 - A level that was just saved stays, even on a disk that ignores case. The proof goes by file names.
-  That `pack` won't save through a symbolic link, which would put a level under another name, is
-  only tested.
 - No old level is overlooked when they're picked out. That each is then removed if it could have been
   made from LEVEL, their order and the `Removed` lines are only tested.
 - When `pack --prune` succeeds, its output begins with the explanations that `pack` prints.
@@ -171,6 +172,7 @@ checked as the program runs, and it stops if one fails.
 - Turning a split's name into the path FOLDER/NAME.lvl, for saving and for pruning.
 - That a good level, route or file of splits is accepted, and that `pack` names the first bad line
   or every refused split.
+- That an input is read through any symbolic link.
 - `show`, the messages and the exit codes.
 - The explanation accounts for every changed state and event, and names what caused each.
 - A crash or a failing disk leaves the old output or the whole new one, however it's named. Neither

@@ -276,9 +276,11 @@ fn make_pack(
   refuse_writing_in_place(folder)
   for at, split in wanted {
     invariant every done in wanted[..at] {
-      is_none_of(level_path, route_path, splits_path, level_in(folder, done.name))
+      is_no_link(level_in(folder, done.name))
+        and is_none_of(level_path, route_path, splits_path, level_in(folder, done.name))
     }
 
+    refuse_link(level_in(folder, split.name))
     refuse_as_pack_output(level_path, route_path, splits_path, level_in(folder, split.name))
   }
 
@@ -387,6 +389,16 @@ fn pack_report(entries: [pack.Entry], removed: [Name]) -> Text {
 }
 
 fn level_in(folder: Path, name: Str) -> Path { "{folder}/{name}.lvl" }
+
+fn refuse_link(path: Path) {
+  found = file_details.metadata(path, follow: false) catch e {
+    fail Failure.bad_input(e.unquoted())
+  }
+
+  if found?.kind == :link {
+    fail Failure.bad_input("{path} is a symbolic link, so a level can't be saved there")
+  }
+}
 
 fn refuse_as_pack_output(level_path: Path, route_path: Path, splits_path: Path, out: Path) {
   refuse_to_overwrite(level_path, out)

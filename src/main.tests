@@ -434,6 +434,18 @@ test "pack never replaces its inputs" with scenarios {
   })
 }
 
+test "a link with a level's name comes before a refused start, and leaves the old pack"
+    with scenarios {
+  in_yard(() => {
+    _ = run_pack(yard_splits)
+    before = yard_pack()
+    scenarios.main_host().run_function(() => file_details.make_symlink("lid.lvl", "pack/link.lvl"))
+    expect run_pack("lid tick 0 50,50,0\nburied tick 0 50,50,-1\nlink tick 0 50,50,0")
+      == failed(2, "pack/link.lvl is a symbolic link, so a level can't be saved there")
+    expect yard_pack() == before
+  })
+}
+
 test "if the disk fails, pack names the file, and each level is the old one or the new"
     with scenarios {
   in_yard(() => {
