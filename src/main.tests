@@ -419,6 +419,26 @@ test "bad input comes before a refused start, and leaves the old pack" with scen
   })
 }
 
+test "a split's name that's too long to save is a bad line" with scenarios {
+  in_yard(() => {
+    name = "n".repeat(each(252..=256))
+    expect run_pack("first tick 0 70,50,0\n{name} tick 0 70,50,0\n")
+      == failed(2, "splits: line 2: a split's name is up to 251 letters, digits, _ and -")
+    expect read_file_bytes("pack/first.lvl") is none
+  })
+}
+
+test "a split's name can have 251 characters, and an object's 255" with scenarios {
+  in_yard(() => {
+    (split, object) = ("n".repeat(251), "k".repeat(255))
+    write_file("yard.txt", yard.replace("key", object))
+    write_file("run", "20 {object}")
+    expect run_command("build yard.txt -o yard") == CommandResult {}
+    expect run_pack("{split} after {object} 70,50,0").exit_code == 0
+    expect run_command("show pack/{split}.lvl").stdout.ends_with("state {object} taken\n")
+  })
+}
+
 test "pack never replaces its inputs" with scenarios {
   in_yard(() => {
     _ = run_pack(yard_splits)
@@ -616,7 +636,7 @@ test "--prune from a practice level keeps its original, and the levels from befo
 test "--prune keeps a copy of the level that it was given" with scenarios {
   in_game(() => {
     write_file("copy.lvl", bytes_of("game/keep.lvl"))
-    write_file("third.txt", "turned after key 150,50,0 facing 359\n")
+    write_file("third.txt", "{"n".repeat(251)} after key 150,50,0 facing 359\n")
     expect removed_by("pack copy.lvl route.txt third.txt -o game --prune")
       == ["early", "late", "mid"]
   })
