@@ -30,6 +30,11 @@ pub fn parse(text: Str, played: Level, taken: Route) -> List<Split> {
     }
   }
 
+  // Each level's file name, NAME.lvl, fits in the 255 bytes that disks allow.
+  claim if succeeds {
+    every split in result { split.name.size + ".lvl".size <= 255 }
+  }
+
   // No two levels would go in the same file.
   claim if succeeds {
     every later, split in result {
