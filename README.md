@@ -120,7 +120,7 @@ line of a route or a file of splits. Getting that far is [only tested](#whats-on
 
 **The pack**
 - If splits are accepted, each of their lines becomes one split, with that line's name, tick, point,
-  `floor` and facing, and no two names match, even ignoring case.
+  `floor` and facing, and no two names match, even ignoring case. Each NAME.lvl fits in 255 bytes.
 - `after` and `before` count each touch of an object, except when it was spent or the player lacked
   a pickup that it needs. That `make` has a note for just those touches is only tested.
 - Each level is what the code behind `make` gives for that split alone, and is saved under that

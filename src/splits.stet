@@ -7,6 +7,9 @@ import ./lines { Line }
 import ./route { Route, Touch }
 import ./source
 
+// With ".lvl" after it, that's the longest name that a file can have.
+const max_name_size = 251
+
 // A name, and the options that `make` would be given.
 pub data Split { name: Name, line: Size, tick: Tick, start: Start, on_floor: Bool }
 
@@ -127,7 +130,11 @@ fn read_split(line: Line, timings: Timings, usual_facing: Degrees) -> Split {
     )
   }
 
-  name = Name.of(line.words[0]) else fail line.error("a name is up to 255 letters, digits, _ and -")
+  if line.words[0].size > max_name_size or not level.is_name(line.words[0]) {
+    fail line.error("a split's name is up to {max_name_size} letters, digits, _ and -")
+  }
+
+  name = Name(line.words[0])
   position = source.point(line, rest[0])
   on_floor = rest is [_, "floor", ..]
   facing = match rest[if on_floor { 2 } else { 1 }..] {
