@@ -150,6 +150,18 @@ test "make refuses a bad start or a bad input, and leaves the output as it was" 
   })
 }
 
+const bad_facing = failed(2, "--facing has to be an integer from 0 to 359 (see --help)")
+
+fn make_facing(degrees: Str) -> CommandResult {
+  run_command("make level route --start 64,64,0 --facing {degrees} -o out")
+}
+
+test "a --facing that's out of range is told the real limit" with scenarios {
+  with_tool(() => {
+    expect make_facing(each("-90", "70000", "360")) == bad_facing
+  })
+}
+
 test "make never replaces its inputs" with scenarios {
   with_tool(() => {
     input = each("level", "route")
