@@ -162,6 +162,22 @@ test "a --facing that's out of range is told the real limit" with scenarios {
   })
 }
 
+test "a whole number of any size is either the facing, or is told the limit" (seed: u64)
+    with scenarios {
+  var rng = random.new(seed)
+  with_tool(() => {
+    for digits in [1, 2, 3, 5, 10, 19, 20, 40] {
+      number = ["", "-"][rng.below(2)] + List.filled_by(digits, _ => "{rng.below(10)}").join("")
+      if number.to_int() is some(degrees) and 0 <= degrees <= 359 {
+        expect make_facing(number).exit_code == 0
+        expect run_command("show out").stdout.contains(" facing {degrees}\n")
+      } else {
+        expect make_facing(number) == bad_facing
+      }
+    }
+  })
+}
+
 test "make never replaces its inputs" with scenarios {
   with_tool(() => {
     input = each("level", "route")
