@@ -31,7 +31,7 @@ with more rows between:
   point has to be clear, and a start with no floor under it is refused.
 - `--tick N` begins the level just after all that happens on that tick, and leaves out later
   touches. So one route serves for every part of a run. It's the tick of the last touch by default.
-- `--facing DEGREES` turns the player, who otherwise faces as in the original.
+- `--facing DEGREES`, from 0 to 359, turns the player, who otherwise faces as in the original.
 
 `--out` replaces a file that's there, unless it's one of the run's inputs or the explanation goes to
 it. **That file could be an original level,** even the one that LEVEL was made from or piped in from,

@@ -26,11 +26,24 @@ type Command =
   | show(level: cli.File)                  // print a level file as text source
 
 data MakeOptions {
-  start: Point,      // where the middle of the player's feet will be
-  floor: Bool,       // drop straight down from there, to stand on the first wall or closed door
-  facing: Degrees?,  // which way the player will face; by default, as in the level
-  tick: Tick?,       // how far into the route to begin; by default, at its last touch
-  out: cli.File,     // the practice level to write
+  start: Point,     // where the middle of the player's feet will be
+  floor: Bool,      // drop straight down from there, to stand on the first wall or closed door
+  facing: Facing?,  // which way the player will face; by default, as in the level (at most 359)
+  tick: Tick?,      // how far into the route to begin; by default, at its last touch
+  out: cli.File,    // the practice level to write
+}
+
+// cli would word the error for a plain Degrees by the range of a u16, or of an Int.
+data Facing { degrees: Degrees }
+
+Facing is Shown {
+  fn text(self) -> Text { "{@degrees}" }
+}
+
+Facing is FromText {
+  misfit = "has to be an integer from 0 to 359"
+
+  fn read(text: Str) -> Facing? { Facing { degrees: try Degrees.of(try text.to_int()) } }
 }
 
 data PackOptions {
@@ -141,7 +154,7 @@ fn make(level_path: Path, route_path: Path, options: MakeOptions) {
       and is_route_in(route_path, original.level.objects, taken)
       and tick == (options.tick else taken.end())
       and start.position == options.start
-      and start.facing == (options.facing else original.level.opening.start.facing)
+      and start.facing == (options.facing?.degrees else original.level.opening.start.facing)
       and on_floor == options.floor
   }
 
@@ -164,7 +177,7 @@ fn make(level_path: Path, route_path: Path, options: MakeOptions) {
   original = level_file.decode(file) catch e { fail Failure.bad_input("{level_path}: {e}") }
   taken = read_route(route_path, original.level.objects)
 
-  facing = options.facing else original.level.opening.start.facing
+  facing = options.facing?.degrees else original.level.opening.start.facing
   start = Start { position: options.start, facing }
   tick = options.tick else taken.end()
   made = practice.make(original, taken, tick, start, options.floor) catch e {
