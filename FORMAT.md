@@ -75,9 +75,9 @@ endings, and at least one split. Each line is a split, in any order of time:
 
     NAME WHEN X,Y,Z [floor] [facing DEGREES]
 
-NAME is spelled like an object's name, but has at most 251 characters, so that NAME.lvl can be saved.
-No two may match, even ignoring case. The point, `floor` and `facing` mean what `make`'s `--start`,
-`--floor` and `--facing` do. WHEN gives the `--tick`:
+NAME is spelled like an object's name, but has at most 251 characters, so that NAME.lvl can be
+saved. No two may match, even ignoring case. The point, `floor` and `facing` mean what `make`'s
+`--start`, `--floor` and `--facing` do. WHEN gives the `--tick`:
 
 | WHEN | The tick |
 |-|-|

@@ -44,7 +44,8 @@ FORMAT.md has the game's own rules and the layout of each file.
 - `--out` replaces a file that's there, unless it's one of the inputs. `make` also refuses the file
   or pipe that its standard output goes to.
 - `pack` refuses those too, as its folder or as any of its levels.
-- An `--out` in /dev or /sys is refused even if it doesn't exist yet. /dev/shm is an ordinary folder.
+- An `--out` in /dev or /sys, other than /dev/shm, is refused unless it's a pipe, a socket or a
+  character device. That includes one that doesn't exist yet, and a pack's folder.
 - Of several symbolic links that have splits' names, `pack` names the first. A bad line comes before
   it, and a refused start after.
 - In a split, `floor` comes before `facing`.

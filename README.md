@@ -34,9 +34,10 @@ with more rows between:
 - `--facing DEGREES`, from 0 to 359, turns the player, who otherwise faces as in the original.
 
 `--out` replaces a file that's there, unless it's one of the run's inputs or the explanation goes to
-it. **That file could be an original level,** even the one that LEVEL was made from or piped in from,
-and nothing warns you. Give a file by its ordinary path: as /dev/stdout or /dev/fd/3 it couldn't be
-replaced in one step, so it's refused. /dev/null works, and so does `build -o /dev/stdout` into a pipe.
+it. **That file could be an original level,** even the one that LEVEL was made from or piped in
+from, and nothing warns you. Give a file by its ordinary path: as /dev/stdout or /dev/fd/3 it
+couldn't be replaced in one step, so it's refused. /dev/null works, and so does
+`build -o /dev/stdout` into a pipe.
 
 The exit code is 1 for a start that's refused, 2 for a bad command line or input, and 3 if output
 couldn't be written, or a pack couldn't be pruned.
@@ -54,15 +55,15 @@ Those are from the demo's splits:
     tmp/main pack tmp/foundry.lvl demo/route.txt demo/splits.txt -o tmp/pack
 
 [FORMAT.md](FORMAT.md#splits) has the details. Each level is saved as FOLDER/NAME.lvl, and is just
-what `make` would write. The folder is created if it's missing, and without `--prune` its other files
-are left alone. Then each level's explanation is printed, under the line `== NAME ==`.
-As with `--out`, **a split replaces any file of its name, even an original level,** unless it's one
-of the run's inputs or the explanation goes to it.
+what `make` would write. The folder is created if it's missing, and without `--prune` its other
+files are left alone. Then each level's explanation is printed, under the line `== NAME ==`. As with
+`--out`, **a split replaces any file of its name, even an original level,** unless it's one of the
+run's inputs or the explanation goes to it.
 
-Nothing is written if any split is bad (exit code 2, with the first bad line), if its FOLDER/NAME.lvl
-is a symbolic link (2), or if it's refused (1, with every refused split). If writing fails (3), each
-file is as it was, or is the whole new level. The inputs are read wherever their links lead, but
-nothing is written or removed outside FOLDER.
+Nothing is written if any split is bad (exit code 2, with the first bad line), if its
+FOLDER/NAME.lvl is a symbolic link (2), or if it's refused (1, with every refused split). If writing
+fails (3), each file is as it was, or is the whole new level. The inputs are read wherever their
+links lead, but nothing is written or removed outside FOLDER.
 
 ### Clearing out old levels
 A split that's renamed or dropped leaves its level behind. With `--prune`, once every split's level
@@ -88,9 +89,9 @@ A level's file doesn't say where it came from, so that rule has limits:
   more has been spent or taken. So can one that differs from LEVEL only in its start, states or
   events, unless it has something left that's spent or taken in LEVEL. A level that you made from
   LEVEL with `make` is removed too.
-- **A stale level stays** if it was made before LEVEL's geometry, objects or links were edited, if it
-  has something left that's spent or taken in LEVEL, if it's damaged, or if it's the same as LEVEL
-  byte for byte.
+- **A stale level stays** if it was made before LEVEL's geometry, objects or links were edited, if
+  it has something left that's spent or taken in LEVEL, if it's damaged, or if it's the same as
+  LEVEL byte for byte.
 
 ## What's proved
 These proofs start from the level's walls and objects as they were read, and from the words on each
@@ -135,11 +136,11 @@ line of a route or a file of splits. Getting that far is [only tested](#whats-on
 - Nothing is removed until every split's level has been saved.
 - Only an old level is removed: an ordinary file in FOLDER, with a level's name that no split has.
   It's first checked not to be an input file or standard output.
-- What's removed was read as a whole level with LEVEL's walls, objects and links, in which all that's
-  spent or taken in LEVEL is so too, and its bytes weren't LEVEL's.
+- What's removed was read as a whole level with LEVEL's walls, objects and links, in which all
+  that's spent or taken in LEVEL is so too, and its bytes weren't LEVEL's.
 - A level that was just saved stays, even on a disk that ignores case. The proof goes by file names.
-- No old level is overlooked when they're picked out. That each is then removed if it could have been
-  made from LEVEL, their order and the `Removed` lines are only tested.
+- No old level is overlooked when they're picked out. That each is then removed if it could have
+  been made from LEVEL, their order and the `Removed` lines are only tested.
 - When `pack --prune` succeeds, its output begins with the explanations that `pack` prints.
 
 **The states and events**
@@ -189,4 +190,4 @@ take minutes:
 A drop tests up to some 64 stretches of the player's path, however far it goes. That's instant in
 the demo, and takes about 2 seconds past 200,000 storeys. It multiplies the second slow case, if
 those planes are in the way. `pack` reads its inputs once, and plays the route only as far as each
-split. `--prune` removes 200,000 old levels in about 6 seconds.
+split. `--prune` reads and removes 200,000 old levels of the demo in about 7 seconds.

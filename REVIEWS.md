@@ -12,7 +12,7 @@ links, events, counters or long names took under a second. A pack of 30 drops to
 rough ground of 131,072 faces, and 10 s in a cave of 200,000. A disk that ignores case and real file
 permissions still weren't tried.
 
-### Bugs
+### Bugs, since fixed
 1. **A failed write leaves half a level, if `--out` names its file as `/dev/fd/N` or `/dev/stdout`.**
    This is a minor one, since few would save that way, and the failure is reported. With a practice
    level in old.lvl, and a size limit standing in for a full disk, run
@@ -21,9 +21,7 @@ permissions still weren't tried.
    `-o old.lvl` does. It exited with 3, and left 500 bytes that `show` calls damaged, so the old
    level was lost. `build foundry.txt -o /dev/stdout > x.lvl` left 500 bytes too.
 
-The bug in the review below, with a linked input in FOLDER, hasn't been fixed.
-
-### For the owner to decide
+### Put to the owner, who has since decided that it stays, with a warning in README.md
 - **Working from a practice level can overwrite its original, with no warning** (rule 7). With
   jump.lvl made from foundry.lvl, `make jump.lvl … -o foundry.lvl` replaced the original. So did
   `pack jump.lvl … -o .` with a split called `foundry`, without `--prune`. NOTES.md allows it, since
@@ -38,7 +36,7 @@ all agreed, and so did `make`'s files and explanations. Also odd folders, names 
 pipes, a closed or full standard output, a failed save, a failed removal, 64 kills, two runs at
 once, and 5,000 splits. A disk that ignores case and real file permissions weren't tried.
 
-### Bugs
+### Bugs, since fixed
 1. **`pack` refuses an input that's reached by a symbolic link in FOLDER.** This is a minor one, and
    nothing is lost. In a folder that has the demo's route and splits, link to the game's level with
    `ln -s ../game/foundry.lvl .`, and run `pack foundry.lvl route.txt splits.txt -o .`. It should
@@ -47,7 +45,7 @@ once, and 5,000 splits. A disk that ignores case and real file permissions weren
    exited with 2, said "foundry.lvl: access is denied", and told the user to edit package.stet. So
    it does for a linked route, or one in a linked folder, with or without `--prune`.
 
-### For the owner to decide
+### Put to the owner, who has since had the first and the last changed, and let the others stay
 - **`--prune` can remove an original level for good.** It spares only this run's own LEVEL. With
   `-o . --prune`, a second original, `hall.lvl`, was removed. So was `foundry.lvl` when LEVEL was a
   practice level made from it, and when it was piped in as `cat foundry.lvl | … pack /dev/stdin …`.
