@@ -199,6 +199,127 @@ test "an output that only looks like a device's is saved" with scenarios {
   })
 }
 
+// ## Cutting a level twice
+
+// It's laid out as `show` prints it.
+const mill_objects = """
+  plane 0,0,1 0
+    solid
+  empty
+
+  trigger plate 100,0,0 120,100,8 once
+    fire pair
+    fire clock
+  switch lever 150,0,32 170,20,64
+    fire pair
+  counter pair 2
+    open gate
+  door gate 200,0,0 210,100,100
+  delay clock 40
+    toggle press
+    fire clock
+  door press 300,0,0 340,100,100
+  delay fuse 100
+    close gate
+
+
+  """
+
+fn in_mill(scene: fn()) {
+  with_tool(() => {
+    write_file("source", "{mill_objects}start 50,50,0 facing 90\npending fuse 500\npending fuse 25")
+    write_file("route", "10 plate\n20 plate\n30 lever\n95 lever\n")
+    expect run_command("build source -o level") == CommandResult {}
+    scene()
+  })
+}
+
+test "a practice level can be cut again, and its events run on" with scenarios {
+  in_mill(() => {
+    expect run_command("make level route --tick 60 --start 320,50,0 -o mid") == CommandResult {
+      stdout: """
+        The practice level begins at tick 60 of the route.
+
+        start          50,50,0 -> 320,50,0      as you asked
+        trigger plate  ready -> spent           touched on tick 10 (route line 1)
+        switch lever   off -> on                touched on tick 30 (route line 3)
+        counter pair   0 of 2 -> 2 of 2, spent  by lever on tick 30 (route line 3)
+        door gate      closed -> open           by pair on tick 30 (route line 3)
+        door press     closed -> open           by clock on tick 50 (route line 1)
+        delay fuse     25 ticks left -> gone    went off on tick 25
+        delay fuse     500 ticks left -> 440    was already running
+        delay clock    started, 30 ticks left   by clock on tick 50 (route line 1)
+
+        Note: route line 2 did nothing, since plate was already spent.
+        Note: left out 1 touch after tick 60.
+        Note: the player starts in door press, which is open for now.
+
+        """,
+    }
+
+    write_file("rest", "35 lever\n")
+    expect run_command("make mid rest --start 356,50,0 --facing 0 -o late") == CommandResult {
+      stdout: """
+        The practice level begins at tick 35 of the route.
+
+        start         320,50,0 -> 356,50,0    as you asked
+        facing        90 -> 0                 as you asked
+        switch lever  on -> off               touched on tick 35 (route line 1)
+        door press    open -> closed          by clock on tick 30 (an event that the level had)
+        delay clock   30 ticks left -> gone   went off on tick 30
+        delay fuse    440 ticks left -> 405   was already running
+        delay clock   started, 35 ticks left  by clock on tick 30 (an event that the level had)
+
+        """,
+    }
+
+    opening = """
+      start 356,50,0 facing 0
+      state plate spent
+      state pair spent
+      state gate open
+      pending clock 35
+      pending fuse 405
+
+      """
+    expect run_command("show late") == CommandResult { stdout: mill_objects + opening }
+  })
+}
+
+test "a door that closes on the very tick blocks the start" with scenarios {
+  in_mill(() => {
+    expect run_command("make level route --tick 90 --start 355,50,0 -o out") == failed(
+      1,
+      "can't start at 355,50,0: the player's box, from 339,34,0 to 371,66,56, would be inside the closed door press",
+    )
+  })
+}
+
+test "an empty route begins at tick 0, and changes none of the level's events" with scenarios {
+  in_mill(() => {
+    write_file("route", "# nothing yet\n")
+    expect run_command("make level route --start 50,50,9 --floor -o out") == CommandResult {
+      stdout: "The practice level begins at tick 0 of the route.\n\nNothing had to change.\n",
+    }
+  })
+}
+
+test "a tick that goes back is an error, even after --tick" with scenarios {
+  in_mill(() => {
+    write_file("route", "10 plate\n30 lever\n29 lever\n")
+    expect run_command("make level route --tick 10 --start 50,50,0 -o out")
+      == failed(2, "route: line 3: tick 29 is earlier than tick 30, on line 2")
+  })
+}
+
+test "pack refuses two names that differ only in case" with scenarios {
+  in_mill(() => {
+    write_file("splits", "Gate after lever 250,50,0\ngate tick 0 50,50,0\n")
+    expect run_command("pack level route splits -o pack")
+      == failed(2, "splits: line 2: the name `gate` is already used on line 1, ignoring case")
+  })
+}
+
 // ## The floor
 
 const yard = """
