@@ -27,9 +27,12 @@ pub Unreadable is Shown {
 // A section has 4 GiB or more, so its size can't be written.
 pub data TooLarge {}
 
-// A level, and the bytes of its file that come before the opening.
-pub type LevelFile { pub readonly level: Level, pub readonly fixed_bytes: [u8] }
-  claim has_geometry(@fixed_bytes)
+// A level, and the file that it was read from.
+pub type LevelFile { pub readonly level: Level, pub readonly bytes: List<u8>, opening_at: Size }
+  claim @opening_at <= @bytes.size and has_geometry(@bytes[..@opening_at])
+
+// Returns all that comes before the opening, which is the same in a practice level.
+pub fn LevelFile.fixed_bytes(self) -> [u8] { @bytes[..@opening_at] }
 
 // Where FORMAT.md says that a file's geometry ends. It begins at byte 8.
 pub spec fn geometry_end(file: [u8]) -> Int { 8 + Int(file.le32(4) else 0) }
@@ -40,20 +43,22 @@ pub spec fn same_geometry(a: [u8], b: [u8]) -> Bool {
   has_geometry(a) and has_geometry(b) and a[8..geometry_end(a)] == b[8..geometry_end(b)]
 }
 
-pub fn decode(file: [u8]) -> LevelFile fails Unreadable {
-  claim if succeeds { file.starts_with(result.fixed_bytes) }
+pub fn decode(take file: List<u8>) -> LevelFile fails Unreadable {
+  claim if succeeds { result.bytes == file }
 
   if not file.starts_with(magic) { fail :not_a_level }
   body = file[..file.size - 4]
   if file.le32(body.size) != crc.crc32(0, body) { fail :wrong_checksum }
 
-  decode_body(body) catch e {
+  (decoded, opening_at) = decode_body(body) catch e {
     match e {
       cursor.Error(_) => fail Unreadable.malformed("section, which ends too soon")
       level.Invalid(invalid) => fail Unreadable.invalid(invalid)
       Unreadable(unreadable) => fail unreadable
     }
   }
+
+  LevelFile { level: decoded, bytes: file, opening_at }
 }
 
 pub fn encode(whole: Level) -> List<u8> fails TooLarge {
@@ -69,9 +74,9 @@ pub fn encode(whole: Level) -> List<u8> fails TooLarge {
 
 // Returns the file with another opening. All that comes before it is copied, and not encoded anew.
 pub fn LevelFile.with_opening(self, opening: Opening) -> List<u8> {
-  claim is_file_of(result, @fixed_bytes, opening)
+  claim is_file_of(result, @fixed_bytes(), opening)
 
-  finish(@fixed_bytes, opening)
+  finish(@fixed_bytes(), opening)
 }
 
 // ## The bytes of an opening
@@ -115,16 +120,17 @@ spec fn u32_bytes(n: u32) -> List<u8> {
 
 // ## Reading
 
-fn decode_body(body: [u8]) -> LevelFile {
-  claim if succeeds { body.starts_with(result.fixed_bytes) }
+// Returns the level, and where its opening begins.
+fn decode_body(body: [u8]) -> (Level, Size) {
+  claim if succeeds { result.1 <= body.size and has_geometry(body[..result.1]) }
 
   var input = cursor.new(body)
   _ = input.bytes(magic.size)
   tree = read_tree(input.bytes(input.le32()))
   objects = read_objects(input.bytes(input.le32()))
-  fixed_bytes = body[..input.position()]
+  opening_at = input.position()
   opening = read_opening(input.rest, objects.size)
-  LevelFile { level: Level(tree, objects, opening), fixed_bytes }
+  (Level(tree, objects, opening), opening_at)
 }
 
 fn read_tree(section: [u8]) -> Tree {

@@ -173,8 +173,7 @@ fn make(level_path: Path, route_path: Path, options: MakeOptions) {
   refuse_standard_output(out)
   refuse_writing_in_place(out)
 
-  file = read(level_path)
-  original = level_file.decode(file) catch e { fail Failure.bad_input("{level_path}: {e}") }
+  original = read_level(level_path)
   taken = read_route(route_path, original.level.objects)
 
   facing = options.facing?.degrees else original.level.opening.start.facing
@@ -277,8 +276,7 @@ fn make_pack(
     }
   }
 
-  file = read(level_path)
-  original = level_file.decode(file) catch e { fail Failure.bad_input("{level_path}: {e}") }
+  original = read_level(level_path)
   taken = read_route(route_path, original.level.objects)
   splits_text = read_text(splits_path)
   wanted = splits.parse(splits_text, original.level, taken) catch e {
@@ -309,7 +307,6 @@ fn make_pack(
       route_path,
       splits_path,
       folder,
-      file,
       original,
       entries,
       edit removed,
@@ -346,7 +343,6 @@ fn prune_pack(
   route_path: Path,
   splits_path: Path,
   folder: Path,
-  given: [u8],
   original: LevelFile,
   entries: [pack.Entry],
   edit removed: List<Name>,
@@ -359,7 +355,7 @@ fn prune_pack(
     }
 
     if is_kept { continue }
-    can_go = holds_level_from(path, given, original) catch e {
+    can_go = holds_level_from(path, original) catch e {
       if e.reason is :missing { continue }  // Another run has removed it.
       fail Failure.write_failed(e.unquoted())
     }
@@ -382,14 +378,15 @@ fn is_in_use(level_path: Path, route_path: Path, splits_path: Path, path: Path) 
     or io.is_same_file(standard_output(), path)
 }
 
-// Whether the file is a level that could have been made from `original`, whose bytes are `given`.
-fn holds_level_from(path: Path, given: [u8], original: LevelFile) -> Bool {
+// Whether the file is a level that could have been made from `original`.
+fn holds_level_from(path: Path, original: LevelFile) -> Bool {
   // Any other file may be huge, so it's only read in full if it begins as such a level would.
-  if io.open(path).read_exact(0, original.fixed_bytes.size) != original.fixed_bytes { return false }
+  fixed_bytes = original.fixed_bytes()
+  if io.open(path).read_exact(0, fixed_bytes.size) != fixed_bytes { return false }
 
   file = io.read(path)
   found = level_file.decode(file) catch _ { return false }
-  file != given and prune.could_be_made_from(found.level, original.level)
+  found.bytes != original.bytes and prune.could_be_made_from(found.level, original.level)
 }
 
 fn pack_report(entries: [pack.Entry], removed: [Name]) -> Text {
@@ -487,11 +484,7 @@ fn build(source_path: Path, out: Path) {
   save(out, file)
 }
 
-fn show(path: Path) {
-  file = read(path)
-  decoded = level_file.decode(file) catch e { fail Failure.bad_input("{path}: {e}") }
-  print(listing.of(decoded.level))
-}
+fn show(path: Path) { print(listing.of(read_level(path).level)) }
 
 fn refuse_to_overwrite(input: Path, out: Path) {
   is_same = io.is_same_file(input, out) catch e { fail Failure.bad_input(e.unquoted()) }
@@ -531,8 +524,9 @@ fn refuse_writing_in_place(out: Path) {
 
 fn standard_output() -> Path { "/dev/stdout" }
 
-fn read(path: Path) -> List<u8> {
-  io.read(path) catch e { fail Failure.bad_input(e.unquoted()) }
+fn read_level(path: Path) -> LevelFile {
+  file = io.read(path) catch e { fail Failure.bad_input(e.unquoted()) }
+  level_file.decode(file) catch e { fail Failure.bad_input("{path}: {e}") }
 }
 
 fn read_text(path: Path) -> Text {

@@ -32,7 +32,7 @@ pub fn make(
   on_floor: Bool = false,
 ) -> Practice {
   claim if succeeds {
-    level_file.is_file_of(result.file, original.fixed_bytes, result.opening)
+    level_file.is_file_of(result.file, original.fixed_bytes(), result.opening)
   }
 
   claim if succeeds { result.file == original.with_opening(result.opening) }
