@@ -66,12 +66,15 @@ MakeOptions is cli.Cli {
 PackOptions is cli.Cli { out as "-o --out FOLDER" }
 BuildOptions is cli.Cli { out as "-o --out FILE" }
 
+data PackInputs { level: Path, route: Path, splits: Path }
+
 // Each case holds what to tell the user.
 type Failure =
   | start_refused(Text)
   | splits_refused(List<Text>)
   | bad_input(Text)
-  | write_failed(Text)
+  | write_failed(Text)  // A level couldn't be saved, or output couldn't be printed.
+  | prune_failed(Text)  // A pack's folder couldn't be listed, or an old level read or removed.
 
 // Files are only written by `io.save`, which is all or nothing, apart from what
 // `refuse_writing_in_place` rules out.
@@ -91,11 +94,11 @@ fn main() -> u8 {
   }
 
   // So does `pack`.
-  claim before make_pack(level_path, route_path, splits_path, folder, should_prune) {
+  claim before make_pack(inputs, folder, should_prune) {
     any cli.read<Command> returned :pack(level_name, route_name, splits_name, given) {
-      level_path == level_name.path()
-        and route_path == route_name.path()
-        and splits_path == splits_name.path()
+      inputs.level == level_name.path()
+        and inputs.route == route_name.path()
+        and inputs.splits == splits_name.path()
         and folder == given.out.path()
         and should_prune == given.prune
     }
@@ -110,7 +113,7 @@ fn main() -> u8 {
         1
       }
       :bad_input(message) => report(2, message)
-      :write_failed(message) => report(3, message)
+      :write_failed(message) | :prune_failed(message) => report(3, message)
     }
   }
 
@@ -121,9 +124,7 @@ fn run(command: Command) {
   match command {
     :make(level_name, route_name, options) => make(level_name.path(), route_name.path(), options)
     :pack(level_name, route_name, splits_name, options) => make_pack(
-      level_name.path(),
-      route_name.path(),
-      splits_name.path(),
+      PackInputs { level: level_name.path(), route: route_name.path(), splits: splits_name.path() },
       options.out.path(),
       options.prune,
     )
@@ -168,9 +169,7 @@ fn make(level_path: Path, route_path: Path, options: MakeOptions) {
   }
 
   out = options.out.path()
-  refuse_to_overwrite(level_path, out)
-  refuse_to_overwrite(route_path, out)
-  refuse_standard_output(out)
+  refuse_in_use([level_path, route_path], out)
   refuse_writing_in_place(out)
 
   original = read_level(level_path)
@@ -187,19 +186,13 @@ fn make(level_path: Path, route_path: Path, options: MakeOptions) {
   print(explain.text(original.level, made))
 }
 
-fn make_pack(
-  level_path: Path,
-  route_path: Path,
-  splits_path: Path,
-  folder: Path,
-  should_prune: Bool,
-) {
+fn make_pack(inputs: PackInputs, folder: Path, should_prune: Bool) {
   // The pack is made from the level, the route and the splits that were read.
   claim before pack.make(original, taken, wanted) {
-    is_level_in(level_path, original)
-      and is_route_in(route_path, original.level.objects, taken)
+    is_level_in(inputs.level, original)
+      and is_route_in(inputs.route, original.level.objects, taken)
       and any io.read_text(from, _) returned text {
-        from == splits_path and splits.parse(text, original.level, taken) returned wanted
+        from == inputs.splits and splits.parse(text, original.level, taken) returned wanted
       }
   }
 
@@ -218,7 +211,7 @@ fn make_pack(
     }
   }
 
-  claim before io.save(to, _, _) { is_none_of(level_path, route_path, splits_path, to) }
+  claim before io.save(to, _, _) { is_none_of(inputs, to) }
 
   // No level is saved until the names of all of them have been found not to be symbolic links.
   claim before io.save(_, _, _) {
@@ -249,7 +242,7 @@ fn make_pack(
   // and isn't a copy of that one.
   claim before io.remove(gone, _) {
     any level_file.decode(given) returned original {
-      was_read(level_path, given) and any level_file.decode(file) returned found {
+      was_read(inputs.level, given) and any level_file.decode(file) returned found {
         was_read(gone, file) and file != given and prune.could_follow(found.level, original.level)
       }
     }
@@ -257,8 +250,7 @@ fn make_pack(
 
   // An input is never lost, and nor is the explanation.
   claim before io.remove(gone, _) {
-    is_none_of(level_path, route_path, splits_path, gone)
-      and io.is_same_file(standard_output(), gone) returned false
+    is_none_of(inputs, gone) and io.is_same_file(standard_output(), gone) returned false
   }
 
   // Success means that every level was saved and explained.
@@ -276,41 +268,33 @@ fn make_pack(
     }
   }
 
-  original = read_level(level_path)
-  taken = read_route(route_path, original.level.objects)
-  splits_text = read_text(splits_path)
+  original = read_level(inputs.level)
+  taken = read_route(inputs.route, original.level.objects)
+  splits_text = read_text(inputs.splits)
   wanted = splits.parse(splits_text, original.level, taken) catch e {
-    fail Failure.bad_input("{splits_path}: {e}")
+    fail Failure.bad_input("{inputs.splits}: {e}")
   }
 
-  refuse_as_pack_output(level_path, route_path, splits_path, folder)
+  spared = [inputs.level, inputs.route, inputs.splits]
+  refuse_in_use(spared, folder)
   refuse_writing_in_place(folder)
   for at, split in wanted {
     invariant every done in wanted[..at] {
-      is_no_link(level_in(folder, done.name))
-        and is_none_of(level_path, route_path, splits_path, level_in(folder, done.name))
+      is_no_link(level_in(folder, done.name)) and is_none_of(inputs, level_in(folder, done.name))
     }
 
     refuse_link(level_in(folder, split.name))
-    refuse_as_pack_output(level_path, route_path, splits_path, level_in(folder, split.name))
+    refuse_in_use(spared, level_in(folder, split.name))
   }
 
   entries = pack.make(original, taken, wanted) catch e {
-    fail Failure.splits_refused(e.messages.map(message => "{splits_path}: {message}"))
+    fail Failure.splits_refused(e.messages.map(message => "{inputs.splits}: {message}"))
   }
 
   save_pack(folder, original, entries)
   var removed = List<Name>()
   if should_prune {
-    prune_pack(
-      level_path,
-      route_path,
-      splits_path,
-      folder,
-      original,
-      entries,
-      edit removed,
-    ) catch failure {
+    prune_pack(folder, original, entries, spared, edit removed) catch failure {
       // What was saved and removed is still reported, if it can be.
       print(pack_report(entries, removed)) catch _ {}
       fail failure
@@ -339,43 +323,38 @@ fn save_pack(folder: Path, original: LevelFile, entries: [pack.Entry]) {
 
 // Adds each level to `removed` as it goes, so the list is right even after a failure.
 fn prune_pack(
-  level_path: Path,
-  route_path: Path,
-  splits_path: Path,
   folder: Path,
   original: LevelFile,
   entries: [pack.Entry],
+  inputs: [Path],
   edit removed: List<Name>,
 ) {
-  found = io.list(folder) catch e { fail Failure.write_failed(e.unquoted()) }
+  found = io.list(folder) catch e { fail Failure.prune_failed(e.unquoted()) }
   for name in prune.old_levels(found, entries.map(entry => entry.name)) {
     path = level_in(folder, name)
-    is_kept = is_in_use(level_path, route_path, splits_path, path) catch e {
-      fail Failure.write_failed("{path}: can't tell if it's safe to remove: {e.unquoted()}")
+    is_kept = is_in_use(inputs, path) catch e {
+      fail Failure.prune_failed("{path}: can't tell if it's safe to remove: {e.unquoted()}")
     }
 
     if is_kept { continue }
     can_go = holds_level_from(path, original) catch e {
       if e.reason is :missing { continue }  // Another run has removed it.
-      fail Failure.write_failed(e.unquoted())
+      fail Failure.prune_failed(e.unquoted())
     }
 
     if not can_go { continue }
 
     // A durable removal can fail once the file is gone, which would leave it out of `removed`.
-    io.remove(path, durable: false) catch e { fail Failure.write_failed(e.unquoted()) }
+    io.remove(path, durable: false) catch e { fail Failure.prune_failed(e.unquoted()) }
     removed.push(name)
   }
 
-  io.sync(folder) catch e { fail Failure.write_failed(e.unquoted()) }
+  io.sync(folder) catch e { fail Failure.prune_failed(e.unquoted()) }
 }
 
 // Removing an input would lose the user's original, and removing standard output the explanation.
-fn is_in_use(level_path: Path, route_path: Path, splits_path: Path, path: Path) -> Bool {
-  io.is_same_file(level_path, path)
-    or io.is_same_file(route_path, path)
-    or io.is_same_file(splits_path, path)
-    or io.is_same_file(standard_output(), path)
+fn is_in_use(inputs: [Path], path: Path) -> Bool {
+  input_at(inputs, path) is not none or is_standard_output(path)
 }
 
 // Whether the file is a level that could have been made from `original`.
@@ -410,17 +389,15 @@ fn refuse_link(path: Path) {
   }
 }
 
-fn refuse_as_pack_output(level_path: Path, route_path: Path, splits_path: Path, out: Path) {
-  refuse_to_overwrite(level_path, out)
-  refuse_to_overwrite(route_path, out)
-  refuse_to_overwrite(splits_path, out)
+fn refuse_in_use(inputs: [Path], out: Path) {
+  refuse_input(inputs, out)
   refuse_standard_output(out)
 }
 
-spec fn is_none_of(level_path: Path, route_path: Path, splits_path: Path, out: Path) -> Bool {
-  io.is_same_file(level_path, out) returned false
-    and io.is_same_file(route_path, out) returned false
-    and io.is_same_file(splits_path, out) returned false
+spec fn is_none_of(inputs: PackInputs, out: Path) -> Bool {
+  io.is_same_file(inputs.level, out) returned false
+    and io.is_same_file(inputs.route, out) returned false
+    and io.is_same_file(inputs.splits, out) returned false
 }
 
 spec fn is_no_link(path: Path) -> Bool {
@@ -468,7 +445,7 @@ fn build(source_path: Path, out: Path) {
     }
   }
 
-  refuse_to_overwrite(source_path, out)
+  refuse_input([source_path], out)
   refuse_writing_in_place(out)
   text = read_text(source_path)
   parsed = source.parse(text) catch e { fail Failure.bad_input("{source_path}: {e}") }
@@ -486,19 +463,36 @@ fn build(source_path: Path, out: Path) {
 
 fn show(path: Path) { print(listing.of(read_level(path).level)) }
 
-fn refuse_to_overwrite(input: Path, out: Path) {
-  is_same = io.is_same_file(input, out) catch e { fail Failure.bad_input(e.unquoted()) }
-  if is_same {
+fn refuse_input(inputs: [Path], out: Path) {
+  found = input_at(inputs, out) catch e { fail Failure.bad_input(e.unquoted()) }
+  if found is some(input) {
     fail Failure.bad_input("{input} is an input, so --out can't replace it")
   }
 }
+
+// Returns the first of the inputs that's the same file as `path`.
+fn input_at(inputs: [Path], path: Path) -> Path? {
+  claim if succeeds and result is none {
+    every input in inputs { io.is_same_file(input, path) returned false }
+  }
+
+  for at, input in inputs {
+    invariant every other in inputs[..at] { io.is_same_file(other, path) returned false }
+
+    if io.is_same_file(input, path) { return input }
+  }
+
+  none
+}
+
+fn is_standard_output(path: Path) -> Bool { io.is_same_file(standard_output(), path) }
 
 // The explanation would damage a level that shared its file or pipe. A device, such as /dev/null,
 // keeps neither.
 fn refuse_standard_output(out: Path) {
   found = io.stat(out) catch e { fail Failure.bad_input(e.unquoted()) }
   if found is not some(target) or target.kind is :char_device { return }
-  is_same = io.is_same_file(standard_output(), out) catch e { fail Failure.bad_input(e.unquoted()) }
+  is_same = is_standard_output(out) catch e { fail Failure.bad_input(e.unquoted()) }
   if is_same {
     fail Failure.bad_input(
       "{out} is standard output, where the explanation goes, so it can't be --out"
