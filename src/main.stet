@@ -1,4 +1,5 @@
-// The command line. This is the only module that reads or writes files.
+// The command line, and the commands `make`, `build` and `show`. This module, with its parts, is
+// the only one that reads or writes files.
 import cli
 import file_details
 import io
@@ -16,6 +17,8 @@ import ./prune
 import ./route { Route }
 import ./source
 import ./splits
+
+part main/packing, main/checks, main/specs
 
 // Rewrites a level to begin partway through a route. FORMAT.md describes the files.
 type Command =
@@ -65,8 +68,6 @@ MakeOptions is cli.Cli {
 
 PackOptions is cli.Cli { out as "-o --out FOLDER" }
 BuildOptions is cli.Cli { out as "-o --out FILE" }
-
-data PackInputs { level: Path, route: Path, splits: Path }
 
 // Each case holds what to tell the user.
 type Failure =
@@ -133,6 +134,8 @@ fn run(command: Command) {
   }
 }
 
+// ## The commands
+
 fn make(level_path: Path, route_path: Path, options: MakeOptions) {
   // What's saved has the geometry of the level that was read, byte for byte.
   claim before io.save(_, saved, _) {
@@ -186,240 +189,6 @@ fn make(level_path: Path, route_path: Path, options: MakeOptions) {
   print(explain.text(original.level, made))
 }
 
-fn make_pack(inputs: PackInputs, folder: Path, should_prune: Bool) {
-  // The pack is made from the level, the route and the splits that were read.
-  claim before pack.make(original, taken, wanted) {
-    is_level_in(inputs.level, original)
-      and is_route_in(inputs.route, original.level.objects, taken)
-      and any io.read_text(from, _) returned text {
-        from == inputs.splits and splits.parse(text, original.level, taken) returned wanted
-      }
-  }
-
-  // Nothing is written until every split has been accepted, or at all if the exit code is 1 or 2.
-  claim before io.make_folders(_, _) { pack.make returned _ }
-  claim if fails :bad_input(_) | :splits_refused(_) {
-    io.save never called and io.make_folders never called and io.remove never called
-  }
-
-  // What's saved is one of the pack's levels, under its own name, and never goes over an input.
-  claim before io.save(to, saved, _) {
-    any pack.make(original, _, _) returned entries {
-      any entry in entries {
-        to == level_in(folder, entry.name) and saved == original.with_opening(entry.opening)
-      }
-    }
-  }
-
-  claim before io.save(to, _, _) { is_none_of(inputs, to) }
-
-  // No level is saved until the names of all of them have been found not to be symbolic links.
-  claim before io.save(_, _, _) {
-    any pack.make returned entries {
-      every entry in entries { is_no_link(level_in(folder, entry.name)) }
-    }
-  }
-
-  // Nothing is removed until every level has been saved, and then only an old level of the
-  // folder's.
-  claim before io.list(_) {
-    any pack.make returned entries { save_pack(folder, _, entries) returned _ }
-  }
-
-  claim before io.remove(gone, _) {
-    any pack.make returned entries {
-      any io.list(listed) returned found {
-        listed == folder and any name: Name {
-          gone == level_in(folder, name)
-            and prune.has_level(found, name)
-            and every entry in entries { prune.is_apart(name, entry.name, found) }
-        }
-      }
-    }
-  }
-
-  // What's removed was read as a whole level that could have been made from the one that was given,
-  // and isn't a copy of that one.
-  claim before io.remove(gone, _) {
-    any level_file.decode(given) returned original {
-      was_read(inputs.level, given) and any level_file.decode(file) returned found {
-        was_read(gone, file) and file != given and prune.could_follow(found.level, original.level)
-      }
-    }
-  }
-
-  // An input is never lost, and nor is the explanation.
-  claim before io.remove(gone, _) {
-    is_none_of(inputs, gone) and io.is_same_file(standard_output(), gone) returned false
-  }
-
-  // Success means that every level was saved and explained.
-  claim if succeeds {
-    any pack.make returned entries { save_pack(folder, _, entries) returned _ }
-  }
-
-  claim if succeeds and not should_prune {
-    any pack.make returned entries { io.printed() == pack.explanation(entries) }
-  }
-
-  claim if succeeds {
-    any pack.make returned entries {
-      any pack_report(reported, _) returned text { reported == entries and io.printed() == text }
-    }
-  }
-
-  original = read_level(inputs.level)
-  taken = read_route(inputs.route, original.level.objects)
-  splits_text = read_text(inputs.splits)
-  wanted = splits.parse(splits_text, original.level, taken) catch e {
-    fail Failure.bad_input("{inputs.splits}: {e}")
-  }
-
-  spared = [inputs.level, inputs.route, inputs.splits]
-  refuse_in_use(spared, folder)
-  refuse_writing_in_place(folder)
-  for at, split in wanted {
-    invariant every done in wanted[..at] {
-      is_no_link(level_in(folder, done.name)) and is_none_of(inputs, level_in(folder, done.name))
-    }
-
-    refuse_link(level_in(folder, split.name))
-    refuse_in_use(spared, level_in(folder, split.name))
-  }
-
-  entries = pack.make(original, taken, wanted) catch e {
-    fail Failure.splits_refused(e.messages.map(message => "{inputs.splits}: {message}"))
-  }
-
-  save_pack(folder, original, entries)
-  var removed = List<Name>()
-  if should_prune {
-    prune_pack(folder, original, entries, spared, edit removed) catch failure {
-      // What was saved and removed is still reported, if it can be.
-      print(pack_report(entries, removed)) catch _ {}
-      fail failure
-    }
-  }
-
-  print(pack_report(entries, removed))
-}
-
-fn save_pack(folder: Path, original: LevelFile, entries: [pack.Entry]) {
-  claim if succeeds {
-    every entry in entries {
-      any io.save(to, _, _) returned _ { to == level_in(folder, entry.name) }
-    }
-  }
-
-  io.make_folders(folder) catch e { fail Failure.write_failed(e.unquoted()) }
-  for at, entry in entries {
-    invariant every done in entries[..at] {
-      any io.save(to, _, _) returned _ { to == level_in(folder, done.name) }
-    }
-
-    save(level_in(folder, entry.name), original.with_opening(entry.opening))
-  }
-}
-
-// Adds each level to `removed` as it goes, so the list is right even after a failure.
-fn prune_pack(
-  folder: Path,
-  original: LevelFile,
-  entries: [pack.Entry],
-  inputs: [Path],
-  edit removed: List<Name>,
-) {
-  found = io.list(folder) catch e { fail Failure.prune_failed(e.unquoted()) }
-  for name in prune.old_levels(found, entries.map(entry => entry.name)) {
-    path = level_in(folder, name)
-    is_kept = is_in_use(inputs, path) catch e {
-      fail Failure.prune_failed("{path}: can't tell if it's safe to remove: {e.unquoted()}")
-    }
-
-    if is_kept { continue }
-    can_go = holds_level_from(path, original) catch e {
-      if e.reason is :missing { continue }  // Another run has removed it.
-      fail Failure.prune_failed(e.unquoted())
-    }
-
-    if not can_go { continue }
-
-    // A durable removal can fail once the file is gone, which would leave it out of `removed`.
-    io.remove(path, durable: false) catch e { fail Failure.prune_failed(e.unquoted()) }
-    removed.push(name)
-  }
-
-  io.sync(folder) catch e { fail Failure.prune_failed(e.unquoted()) }
-}
-
-// Removing an input would lose the user's original, and removing standard output the explanation.
-fn is_in_use(inputs: [Path], path: Path) -> Bool {
-  input_at(inputs, path) is not none or is_standard_output(path)
-}
-
-// Whether the file is a level that could have been made from `original`.
-fn holds_level_from(path: Path, original: LevelFile) -> Bool {
-  // Any other file may be huge, so it's only read in full if it begins as such a level would.
-  fixed_bytes = original.fixed_bytes()
-  if io.open(path).read_exact(0, fixed_bytes.size) != fixed_bytes { return false }
-
-  file = io.read(path)
-  found = level_file.decode(file) catch _ { return false }
-  found.bytes != original.bytes and prune.could_be_made_from(found.level, original.level)
-}
-
-fn pack_report(entries: [pack.Entry], removed: [Name]) -> Text {
-  claim any pack.explanation(explained) returned text {
-    explained == entries and result.starts_with(text)
-  }
-
-  if removed.is_empty() { return pack.explanation(entries) }
-  pack.explanation(entries) + "\n" + removed.map(name => "Removed {name}.lvl.\n").join("")
-}
-
-fn level_in(folder: Path, name: Str) -> Path { "{folder}/{name}.lvl" }
-
-fn refuse_link(path: Path) {
-  found = file_details.metadata(path, follow: false) catch e {
-    fail Failure.bad_input(e.unquoted())
-  }
-
-  if found?.kind == :link {
-    fail Failure.bad_input("{path} is a symbolic link, so a level can't be saved there")
-  }
-}
-
-fn refuse_in_use(inputs: [Path], out: Path) {
-  refuse_input(inputs, out)
-  refuse_standard_output(out)
-}
-
-spec fn is_none_of(inputs: PackInputs, out: Path) -> Bool {
-  io.is_same_file(inputs.level, out) returned false
-    and io.is_same_file(inputs.route, out) returned false
-    and io.is_same_file(inputs.splits, out) returned false
-}
-
-spec fn is_no_link(path: Path) -> Bool {
-  any file_details.metadata(looked_at, follow) returned found {
-    looked_at == path and not follow and found?.kind != :link
-  }
-}
-
-spec fn is_level_in(path: Path, original: LevelFile) -> Bool {
-  any io.read(from, _) returned file { from == path and level_file.decode(file) returned original }
-}
-
-spec fn was_read(path: Path, file: [u8]) -> Bool {
-  any io.read(from, _) returned contents { from == path and contents == file }
-}
-
-spec fn is_route_in(path: Path, objects: [Object], taken: Route) -> Bool {
-  any io.read_text(from, _) returned text {
-    from == path and route.parse(text, objects) returned taken
-  }
-}
-
 fn build(source_path: Path, out: Path) {
   // What's saved is the source's level, and there's room at its start with its doors as they begin.
   claim before io.save(_, saved, _) {
@@ -463,60 +232,7 @@ fn build(source_path: Path, out: Path) {
 
 fn show(path: Path) { print(listing.of(read_level(path).level)) }
 
-fn refuse_input(inputs: [Path], out: Path) {
-  found = input_at(inputs, out) catch e { fail Failure.bad_input(e.unquoted()) }
-  if found is some(input) {
-    fail Failure.bad_input("{input} is an input, so --out can't replace it")
-  }
-}
-
-// Returns the first of the inputs that's the same file as `path`.
-fn input_at(inputs: [Path], path: Path) -> Path? {
-  claim if succeeds and result is none {
-    every input in inputs { io.is_same_file(input, path) returned false }
-  }
-
-  for at, input in inputs {
-    invariant every other in inputs[..at] { io.is_same_file(other, path) returned false }
-
-    if io.is_same_file(input, path) { return input }
-  }
-
-  none
-}
-
-fn is_standard_output(path: Path) -> Bool { io.is_same_file(standard_output(), path) }
-
-// The explanation would damage a level that shared its file or pipe. A device, such as /dev/null,
-// keeps neither.
-fn refuse_standard_output(out: Path) {
-  found = io.stat(out) catch e { fail Failure.bad_input(e.unquoted()) }
-  if found is not some(target) or target.kind is :char_device { return }
-  is_same = is_standard_output(out) catch e { fail Failure.bad_input(e.unquoted()) }
-  if is_same {
-    fail Failure.bad_input(
-      "{out} is standard output, where the explanation goes, so it can't be --out"
-    )
-  }
-}
-
-// `io.save` writes straight into whatever is spelled as being in /dev or /sys, other than /dev/shm.
-// That suits a pipe or a device, but could leave a file with half a level.
-fn refuse_writing_in_place(out: Path) {
-  spelled = out.display()
-  parts = spelled.split('/').filter(part => part != "" and part != ".")
-  is_in_place =
-    spelled.starts_with("/") and parts is ["dev" | "sys", ..] and parts is not ["dev", "shm", ..]
-  if not is_in_place { return }
-
-  found = io.stat(out) catch e { fail Failure.bad_input(e.unquoted()) }
-  if found is some(target) and target.kind is :pipe | :socket | :char_device { return }
-  fail Failure.bad_input(
-    "{out} can't be saved safely by that name, so give --out its ordinary path"
-  )
-}
-
-fn standard_output() -> Path { "/dev/stdout" }
+// ## Reading and writing
 
 fn read_level(path: Path) -> LevelFile {
   file = io.read(path) catch e { fail Failure.bad_input(e.unquoted()) }
