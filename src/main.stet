@@ -5,6 +5,7 @@ import file_details
 import io
 import system
 import ./explain
+import ./file_names
 import ./game { Tick }
 import ./geometry { Point }
 import ./level { Degrees, Name, Object, Start }

@@ -1,5 +1,6 @@
-// Makes a practice level for each split, or none if any start is refused.
+// Makes a practice level for each split, or none if any start is refused, and words the report.
 import ./explain
+import ./file_names
 import ./level { Name, Opening }
 import ./level_file { LevelFile }
 import ./practice
@@ -59,6 +60,17 @@ spec fn is_made_for(entry: Entry, split: Split, original: LevelFile, taken: Rout
           identical(explained, made) and told == entry.explanation
         }
     }
+}
+
+// Returns all that `pack` prints: the explanations, and then the old levels that it removed.
+pub fn report(entries: [Entry], removed: [Name]) -> Text {
+  claim any explanation(explained) returned text {
+    explained == entries and result.starts_with(text)
+  }
+
+  if removed.is_empty() { return explanation(entries) }
+  removals = removed.map(name => "Removed {file_names.of_level(name)}.\n")
+  explanation(entries) + "\n" + removals.join("")
 }
 
 pub fn explanation(entries: [Entry]) -> Text {

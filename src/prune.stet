@@ -1,5 +1,6 @@
 // Picks out the levels in a pack's folder that belong to no split, and says which of them may go.
 import io
+import ./file_names
 import ./game
 import ./level { Level, Name }
 
@@ -55,7 +56,7 @@ fn level_name(entry: io.Entry) -> Name? {
   claim every name: Name { (result == name) == is_level(entry, name) }
 
   if entry.stat.kind is not :file { return none }
-  Name.of(try entry.name.strip_suffix(".lvl"))
+  file_names.level_name(entry.name)
 }
 
 pub fn could_be_made_from(later: Level, earlier: Level) -> Bool {

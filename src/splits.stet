@@ -1,4 +1,5 @@
 // Reads splits: when and where each level of a pack begins.
+import ./file_names { max_level_name_size }
 import ./game { Tick }
 import ./geometry { Point }
 import ./history
@@ -6,9 +7,6 @@ import ./level { Degrees, Level, Name, Start }
 import ./lines { Line }
 import ./route { Route, Touch }
 import ./source
-
-// With ".lvl" after it, that's the longest name that a file can have.
-const max_name_size = 251
 
 // A name, and the options that `make` would be given.
 pub data Split { name: Name, line: Size, tick: Tick, start: Start, on_floor: Bool }
@@ -130,8 +128,8 @@ fn read_split(line: Line, timings: Timings, usual_facing: Degrees) -> Split {
     )
   }
 
-  if line.words[0].size > max_name_size or not level.is_name(line.words[0]) {
-    fail line.error("a split's name is up to {max_name_size} letters, digits, _ and -")
+  if line.words[0].size > max_level_name_size or not level.is_name(line.words[0]) {
+    fail line.error("a split's name is up to {max_level_name_size} letters, digits, _ and -")
   }
 
   name = Name(line.words[0])

@@ -81,7 +81,7 @@ fn make_pack(inputs: PackInputs, folder: Path, should_prune: Bool) {
 
   claim if succeeds {
     any pack.make returned entries {
-      any pack_report(reported, _) returned text { reported == entries and io.printed() == text }
+      any pack.report(reported, _) returned text { reported == entries and io.printed() == text }
     }
   }
 
@@ -113,12 +113,12 @@ fn make_pack(inputs: PackInputs, folder: Path, should_prune: Bool) {
   if should_prune {
     prune_pack(folder, original, entries, spared, edit removed) catch failure {
       // What was saved and removed is still reported, if it can be.
-      print(pack_report(entries, removed)) catch _ {}
+      print(pack.report(entries, removed)) catch _ {}
       fail failure
     }
   }
 
-  print(pack_report(entries, removed))
+  print(pack.report(entries, removed))
 }
 
 fn save_pack(folder: Path, original: LevelFile, entries: [pack.Entry]) {
@@ -180,13 +180,4 @@ fn holds_level_from(path: Path, original: LevelFile) -> Bool {
   found.bytes != original.bytes and prune.could_be_made_from(found.level, original.level)
 }
 
-fn pack_report(entries: [pack.Entry], removed: [Name]) -> Text {
-  claim any pack.explanation(explained) returned text {
-    explained == entries and result.starts_with(text)
-  }
-
-  if removed.is_empty() { return pack.explanation(entries) }
-  pack.explanation(entries) + "\n" + removed.map(name => "Removed {name}.lvl.\n").join("")
-}
-
-fn level_in(folder: Path, name: Str) -> Path { "{folder}/{name}.lvl" }
+fn level_in(folder: Path, name: Str) -> Path { "{folder}/{file_names.of_level(name)}" }
