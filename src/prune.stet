@@ -2,7 +2,8 @@
 import io
 import ./file_names
 import ./game
-import ./level { Level, Name }
+import ./level { Name }
+import ./level_file { LevelFile }
 
 // `listing` is the folder once the levels called `saved` are in it. The result keeps its order.
 pub fn old_levels(listing: [io.Entry], saved: [Name]) -> List<Name> {
@@ -59,20 +60,25 @@ fn level_name(entry: io.Entry) -> Name? {
   file_names.level_name(entry.name)
 }
 
-pub fn could_be_made_from(later: Level, earlier: Level) -> Bool {
-  claim result == could_follow(later, earlier)
+// An old level may go only if this is true of it and the level that `pack` was given.
+pub fn could_be_made_from(later: LevelFile, earlier: LevelFile) -> Bool {
+  claim result == could_have_been_made_from(later, earlier)
 
-  if later.tree.nodes != earlier.tree.nodes or later.objects != earlier.objects { return false }
-  for id, status in earlier.opening.statuses {
-    if status is :spent and later.opening.statuses[id] is not :spent { return false }
+  if later.bytes == earlier.bytes { return false }
+  if later.level.tree.nodes != earlier.level.tree.nodes { return false }
+  if later.level.objects != earlier.level.objects { return false }
+  for id, status in earlier.level.opening.statuses {
+    if status is :spent and later.level.opening.statuses[id] is not :spent { return false }
   }
 
   true
 }
 
-// Whether `later` has the same walls, objects and links, and has used up all that `earlier` had.
-pub spec fn could_follow(later: Level, earlier: Level) -> Bool {
-  later.tree.nodes == earlier.tree.nodes
-    and later.objects == earlier.objects
-    and game.stays_spent(earlier.opening.statuses, later.opening.statuses)
+// Whether `later` has the same walls, objects and links, has used up all that `earlier` had, and
+// isn't a copy of it, which could be the user's original.
+pub spec fn could_have_been_made_from(later: LevelFile, earlier: LevelFile) -> Bool {
+  later.level.tree.nodes == earlier.level.tree.nodes
+    and later.level.objects == earlier.level.objects
+    and game.stays_spent(earlier.level.opening.statuses, later.level.opening.statuses)
+    and later.bytes != earlier.bytes
 }

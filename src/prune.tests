@@ -1,5 +1,6 @@
 import io
 import system { FileKind }
+import ./source
 
 fn listed(name: Str, kind: FileKind = :file) -> io.Entry {
   modified = system.FileTime.from_seconds(0)
@@ -29,4 +30,13 @@ test "only an ordinary file is a level" {
 test "a split's name in another case is old, unless the split's level was saved there" {
   expect old_among(["Gate.lvl", "gate.lvl"], ["gate"]) == ["Gate"]
   expect old_among(["Gate.lvl", "Ramp.lvl"], ["gATE"]) == ["Ramp"]
+}
+
+test "a level could be made from one that has more left, but not from itself" {
+  text = "empty\nstart 0,0,0 facing 0\npickup key 0,0,0 1,1,1\n"
+  original = level_file.decode(level_file.encode(source.parse(text)))
+  later = level_file.decode(level_file.encode(source.parse(text + "state key taken")))
+  expect could_be_made_from(later, original)
+  expect not could_be_made_from(original, later)
+  expect not could_be_made_from(original, original)
 }

@@ -55,12 +55,11 @@ fn make_pack(inputs: PackInputs, folder: Path, should_prune: Bool) {
     }
   }
 
-  // What's removed was read as a whole level that could have been made from the one that was given,
-  // and isn't a copy of that one.
+  // What's removed was read as a whole level that could have been made from the one that was given.
   claim before io.remove(gone, _) {
     any level_file.decode(given) returned original {
       was_read(inputs.level, given) and any level_file.decode(file) returned found {
-        was_read(gone, file) and file != given and prune.could_follow(found.level, original.level)
+        was_read(gone, file) and prune.could_have_been_made_from(found, original)
       }
     }
   }
@@ -177,7 +176,7 @@ fn holds_level_from(path: Path, original: LevelFile) -> Bool {
 
   file = io.read(path)
   found = level_file.decode(file) catch _ { return false }
-  found.bytes != original.bytes and prune.could_be_made_from(found.level, original.level)
+  prune.could_be_made_from(found, original)
 }
 
 fn level_in(folder: Path, name: Str) -> Path { "{folder}/{file_names.of_level(name)}" }
