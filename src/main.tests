@@ -6,15 +6,22 @@ import server/scenarios {
 }
 import ./samples
 
-const foundry: [u8] = embed "../demo/foundry.txt"
-const foundry_route: [u8] = embed "../demo/route.txt"
+// A level's source, a route through it, and splits of that route.
+data Sample { source: Str, route: Str, splits: Str = "" }
 
-// Runs a test's commands on a machine that has the demo's `source`, its `level` and its `route`.
-fn with_tool(scene: fn()) {
-  scenarios.run(
-    main,
-    autostart: false,
-    files: [("source", foundry), ("route", foundry_route)],
+const foundry_source: Str = embed "../demo/foundry.txt"
+const foundry_route: Str = embed "../demo/route.txt"
+const foundry = Sample { source: foundry_source, route: foundry_route }
+
+// Runs a test's commands on a machine that has just these files.
+fn with_files(files: [(Str, [u8])], scene: fn()) {
+  scenarios.run(main, autostart: false, files: files, scene)
+}
+
+// The machine has the sample's `source`, `route` and `splits`, and the source built as `level`.
+fn with_level(sample: Sample, scene: fn()) {
+  with_files(
+    [("source", sample.source), ("route", sample.route), ("splits", sample.splits)],
     () => {
       expect run_command("build source -o level") == CommandResult {}
       scene()
@@ -22,20 +29,20 @@ fn with_tool(scene: fn()) {
   )
 }
 
+fn bytes_of(path: Str) -> List<u8> { read_file_bytes(path) else panic("there's no {path}") }
+
 fn failed(exit_code: Int, message: Str) -> CommandResult {
   CommandResult { exit_code, stderr: "practice: {message}\n" }
 }
 
 test "build writes a level file" with scenarios {
-  with_tool(() => {
-    file = read_file_bytes("level") else panic("no level")
-    expect level_file.decode(file).level.objects.size == 16
+  with_level(foundry, () => {
+    expect level_file.decode(bytes_of("level")).level.objects.size == 16
   })
 }
 
 test "build says what's wrong, and writes nothing" with scenarios {
-  with_tool(() => {
-    write_file("bad", "empty\nfire it\n")
+  with_files([("bad", "empty\nfire it\n"), ("source", foundry.source)], () => {
     expect run_command("build bad -o out")
       == failed(2, "bad: line 2: there's no object called `it`")
     expect run_command("build missing -o out") == failed(2, "missing: no such file or folder")
@@ -47,8 +54,7 @@ test "build says what's wrong, and writes nothing" with scenarios {
 }
 
 test "build refuses a start inside a wall too" with scenarios {
-  with_tool(() => {
-    write_file("rock", "solid\nstart 0,0,0 facing 0\n")
+  with_files([("rock", "solid\nstart 0,0,0 facing 0\n")], () => {
     expect run_command("build rock -o out") == failed(
       1,
       "rock: can't start at 0,0,0: the player's box, from -16,-16,0 to 16,16,56, would be inside a wall",
@@ -58,7 +64,7 @@ test "build refuses a start inside a wall too" with scenarios {
 }
 
 test "build judges the start by the doors as the level begins" with scenarios {
-  with_tool(() => {
+  with_files([], () => {
     doorway = "empty\nstart 0,0,0 facing 0\ndoor far 90,0,0 99,9,9\ndoor gate 0,0,0 9,9,9\n"
     write_file("closed", doorway + each("", "state far open"))
     expect run_command("build closed -o out") == failed(
@@ -73,11 +79,11 @@ test "build judges the start by the doors as the level begins" with scenarios {
 }
 
 test "whatever fails, build writes a whole level or nothing" with scenarios {
-  with_tool(() => check_all_or_nothing("build source -o out"))
+  with_files([("source", foundry.source)], () => check_all_or_nothing("build source -o out"))
 }
 
 test "what show prints builds back to the same file" with scenarios {
-  with_tool(() => {
+  with_level(foundry, () => {
     write_file("shown", run_command("show level").stdout)
     expect run_command("build shown -o again") == CommandResult {}
     expect read_file_bytes("again") == read_file_bytes("level")
@@ -86,7 +92,7 @@ test "what show prints builds back to the same file" with scenarios {
 }
 
 test "make saves the state that the route leaves" with scenarios {
-  with_tool(() => {
+  with_level(foundry, () => {
     expect run_command(
       "make level route --tick 1590 --start 1200,256,0 --facing 5 -o out"
     ).exit_code == 0
@@ -114,7 +120,7 @@ test "make saves the state that the route leaves" with scenarios {
 
 test "by default, make plays the whole route and keeps the way that the player faces"
     with scenarios {
-  with_tool(() => {
+  with_level(foundry, () => {
     write_file("nothing", "")
     _ = run_command("make level nothing --start 64,64,0 --facing 90 -o turned")
     _ = run_command("make turned route --start 64,64,0 -o implicit")
@@ -124,15 +130,15 @@ test "by default, make plays the whole route and keeps the way that the player f
 }
 
 test "a route whose lines end in CR alone is played" with scenarios {
-  with_tool(() => {
-    write_file("old_route", foundry_route.replace("\n", "\r"))
+  with_level(foundry, () => {
+    write_file("old_route", foundry.route.replace("\n", "\r"))
     expect run_command("make level old_route --tick 1590 --start 1200,256,0 -o out")
       == run_command("make level route --tick 1590 --start 1200,256,0 -o out")
   })
 }
 
 test "make refuses a bad start or a bad input, and leaves the output as it was" with scenarios {
-  with_tool(() => {
+  with_level(foundry, () => {
     write_file("out", "old")
     expect run_command("make level route --start -5,64,0 -o out") == failed(
       1,
@@ -157,7 +163,7 @@ fn make_facing(degrees: Str) -> CommandResult {
 }
 
 test "a --facing that's out of range is told the real limit" with scenarios {
-  with_tool(() => {
+  with_level(foundry, () => {
     expect make_facing(each("-90", "70000", "360")) == bad_facing
   })
 }
@@ -165,7 +171,7 @@ test "a --facing that's out of range is told the real limit" with scenarios {
 test "a whole number of any size is either the facing, or is told the limit" (seed: u64)
     with scenarios {
   var rng = random.new(seed)
-  with_tool(() => {
+  with_level(foundry, () => {
     for digits in [1, 2, 3, 5, 10, 19, 20, 40] {
       number = ["", "-"][rng.below(2)] + List.filled_by(digits, _ => "{rng.below(10)}").join("")
       if number.to_int() is some(degrees) and 0 <= degrees <= 359 {
@@ -179,7 +185,7 @@ test "a whole number of any size is either the facing, or is told the limit" (se
 }
 
 test "make never replaces its inputs" with scenarios {
-  with_tool(() => {
+  with_level(foundry, () => {
     input = each("level", "route")
     expect run_command("make level route --start 64,64,0 -o ./{input}")
       == failed(2, "{input} is an input, so --out can't replace it")
@@ -187,11 +193,11 @@ test "make never replaces its inputs" with scenarios {
 }
 
 test "whatever fails, make writes a whole level or nothing" with scenarios {
-  with_tool(() => check_all_or_nothing("make level route --start 64,64,0 -o out"))
+  with_level(foundry, () => check_all_or_nothing("make level route --start 64,64,0 -o out"))
 }
 
 test "an output that only looks like a device's is saved" with scenarios {
-  with_tool(() => {
+  with_level(foundry, () => {
     out = each("dev/out", "/devel/out", "/dev/shm/out", "/tmp/sys/out")
     write_file(out, "old")
     expect run_command("build source -o {out}") == CommandResult {}
@@ -225,17 +231,13 @@ const mill_objects = """
 
   """
 
-fn in_mill(scene: fn()) {
-  with_tool(() => {
-    write_file("source", "{mill_objects}start 50,50,0 facing 90\npending fuse 500\npending fuse 25")
-    write_file("route", "10 plate\n20 plate\n30 lever\n95 lever\n")
-    expect run_command("build source -o level") == CommandResult {}
-    scene()
-  })
+const mill = Sample {
+  source: "{mill_objects}start 50,50,0 facing 90\npending fuse 500\npending fuse 25",
+  route: "10 plate\n20 plate\n30 lever\n95 lever\n",
 }
 
 test "a practice level can be cut again, and its events run on" with scenarios {
-  in_mill(() => {
+  with_level(mill, () => {
     expect run_command("make level route --tick 60 --start 320,50,0 -o mid") == CommandResult {
       stdout: """
         The practice level begins at tick 60 of the route.
@@ -287,7 +289,7 @@ test "a practice level can be cut again, and its events run on" with scenarios {
 }
 
 test "a door that closes on the very tick blocks the start" with scenarios {
-  in_mill(() => {
+  with_level(mill, () => {
     expect run_command("make level route --tick 90 --start 355,50,0 -o out") == failed(
       1,
       "can't start at 355,50,0: the player's box, from 339,34,0 to 371,66,56, would be inside the closed door press",
@@ -296,7 +298,7 @@ test "a door that closes on the very tick blocks the start" with scenarios {
 }
 
 test "an empty route begins at tick 0, and changes none of the level's events" with scenarios {
-  in_mill(() => {
+  with_level(mill, () => {
     write_file("route", "# nothing yet\n")
     expect run_command("make level route --start 50,50,9 --floor -o out") == CommandResult {
       stdout: "The practice level begins at tick 0 of the route.\n\nNothing had to change.\n",
@@ -305,7 +307,7 @@ test "an empty route begins at tick 0, and changes none of the level's events" w
 }
 
 test "a tick that goes back is an error, even after --tick" with scenarios {
-  in_mill(() => {
+  with_level(mill, () => {
     write_file("route", "10 plate\n30 lever\n29 lever\n")
     expect run_command("make level route --tick 10 --start 50,50,0 -o out")
       == failed(2, "route: line 3: tick 29 is earlier than tick 30, on line 2")
@@ -313,7 +315,7 @@ test "a tick that goes back is an error, even after --tick" with scenarios {
 }
 
 test "pack refuses two names that differ only in case" with scenarios {
-  in_mill(() => {
+  with_level(mill, () => {
     write_file("splits", "Gate after lever 250,50,0\ngate tick 0 50,50,0\n")
     expect run_command("pack level route splits -o pack")
       == failed(2, "splits: line 2: the name `gate` is already used on line 1, ignoring case")
@@ -322,7 +324,7 @@ test "pack refuses two names that differ only in case" with scenarios {
 
 // ## The floor
 
-const yard = """
+const yard_source = """
   # No ground at all west of x = 0. A floor east of it, and a ramp from x = 400.
   plane 1,0,0 0
     empty
@@ -344,20 +346,24 @@ const yard = """
   start 50,50,0 facing 0
   """
 
-// Runs a test's commands on a machine that has the `yard` level and a route through it, `run`.
-fn in_yard(scene: fn()) {
-  with_tool(() => {
-    write_file("yard.txt", yard)
-    write_file("run", "10 panel\n20 key\n100 panel\n300 panel\n")
-    expect run_command("build yard.txt -o yard") == CommandResult {}
-    scene()
-  })
+const yard_splits = """
+  # The yard
+  late after panel:2 150,50,300 floor
+  lid 1 before panel 150,50,300 floor facing 90
+  ramp tick 120 501,50,2000000000 floor
+  air after key 150,50,300 facing 180
+  """
+
+const yard = Sample {
+  source: yard_source,
+  route: "10 panel\n20 key\n100 panel\n300 panel\n",
+  splits: yard_splits,
 }
 
 test "--floor drops through an open door, and the notes are about the landing place"
     with scenarios {
-  in_yard(() => {
-    expect run_command("make yard run --tick 149 --start 150,50,90 --floor -o dropped")
+  with_level(yard, () => {
+    expect run_command("make level route --tick 149 --start 150,50,90 --floor -o dropped")
       == CommandResult {
         stdout: """
           The practice level begins at tick 149 of the route.
@@ -375,30 +381,30 @@ test "--floor drops through an open door, and the notes are about the landing pl
           """,
       }
 
-    _ = run_command("make yard run --tick 149 --start 150,50,0 -o placed")
+    _ = run_command("make level route --tick 149 --start 150,50,0 -o placed")
     expect read_file_bytes("dropped") is some(file) and read_file_bytes("placed") == file
   })
 }
 
 test "--floor changes nothing for a start that's on the floor, or blocked" with scenarios {
-  in_yard(() => {
+  with_level(yard, () => {
     command =
-      "make yard run --tick 150 --start {each("150,50,101", "150,50,90", "501,50,58")} -o out"
+      "make level route --tick 150 --start {each("150,50,101", "150,50,90", "501,50,58")} -o out"
     expect run_command("{command} --floor") == run_command(command)
   })
 }
 
 test "a drop onto the level's own start isn't a change" with scenarios {
-  in_yard(() => {
-    expect run_command("make yard run --tick 0 --start 50,50,9 --floor -o out").stdout
+  with_level(yard, () => {
+    expect run_command("make level route --tick 0 --start 50,50,9 --floor -o out").stdout
       .contains("Nothing had to change.")
-    expect read_file_bytes("out") == read_file_bytes("yard")
+    expect read_file_bytes("out") == read_file_bytes("level")
   })
 }
 
 test "--floor refuses a start that has nothing under it" with scenarios {
-  in_yard(() => {
-    expect run_command("make yard run --start -16,50,300 --floor -o out")
+  with_level(yard, () => {
+    expect run_command("make level route --start -16,50,300 --floor -o out")
       == failed(1, "can't start at -16,50,300: there's no floor under the player")
     expect read_file_bytes("out") is none
   })
@@ -406,17 +412,9 @@ test "--floor refuses a start that has nothing under it" with scenarios {
 
 // ## Packs
 
-const yard_splits = """
-  # The yard
-  late after panel:2 150,50,300 floor
-  lid 1 before panel 150,50,300 floor facing 90
-  ramp tick 120 501,50,2000000000 floor
-  air after key 150,50,300 facing 180
-  """
-
 fn run_pack(splits_text: Str, folder: Str = "pack") -> CommandResult {
   write_file("splits", splits_text)
-  run_command("pack yard run splits -o {folder}")
+  run_command("pack level route splits -o {folder}")
 }
 
 fn yard_pack() -> List<List<u8>?> {
@@ -424,8 +422,8 @@ fn yard_pack() -> List<List<u8>?> {
 }
 
 test "pack saves and explains a level for each split" with scenarios {
-  in_yard(() => {
-    expect run_pack(yard_splits) == CommandResult {
+  with_level(yard, () => {
+    expect run_pack(yard.splits) == CommandResult {
       stdout: """
         == late ==
         The practice level begins at tick 300 of the route.
@@ -499,18 +497,18 @@ test "pack saves and explains a level for each split" with scenarios {
 }
 
 test "pack replaces its own levels, and leaves other files alone" with scenarios {
-  in_yard(() => {
-    expect run_pack(yard_splits).exit_code == 0
+  with_level(yard, () => {
+    expect run_pack(yard.splits).exit_code == 0
     before = yard_pack()
     expect run_pack("lid tick 0 50,50,0").exit_code == 0
-    expect yard_pack() == [before[0], read_file_bytes("yard"), before[2], before[3]]
+    expect yard_pack() == [before[0], read_file_bytes("level"), before[2], before[3]]
   })
 }
 
 test "each level and explanation is make's, whatever the other splits are" (seed: u64)
     with scenarios {
   var rng = random.new(seed)
-  in_yard(() => {
+  with_level(yard, () => {
     var splits_text = "", explanations = List<Text>()
     for id in 0..rng.between(1, 4) {
       (tick, lead) = (rng.below(400), rng.between(1, 100))
@@ -524,7 +522,7 @@ test "each level and explanation is make's, whatever the other splits are" (seed
       point = "{rng.below(600)},50,{rng.between(110, 300)}"
       options = ["", " --floor"][rng.below(2)] + ["", " --facing {rng.below(360)}"][rng.below(2)]
       splits_text.add("s{id} {when} {point}{options.replace("--", "")}\n")
-      made = run_command("make yard run --tick {at} --start {point}{options} -o s{id}")
+      made = run_command("make level route --tick {at} --start {point}{options} -o s{id}")
       explanations.push("== s{id} ==\n{made.stdout}")
     }
 
@@ -537,8 +535,8 @@ test "each level and explanation is make's, whatever the other splits are" (seed
 }
 
 test "pack names every refused split, and leaves the old pack" with scenarios {
-  in_yard(() => {
-    _ = run_pack(yard_splits)
+  with_level(yard, () => {
+    _ = run_pack(yard.splits)
     before = yard_pack()
     refused = "lid tick 0 50,50,0\nburied tick 0 501,50,58 floor\nshut tick 150 150,50,90\nvoid tick 0 -16,50,9 floor"
     expect run_pack(refused) == CommandResult {
@@ -556,8 +554,8 @@ test "pack names every refused split, and leaves the old pack" with scenarios {
 }
 
 test "bad input comes before a refused start, and leaves the old pack" with scenarios {
-  in_yard(() => {
-    _ = run_pack(yard_splits)
+  with_level(yard, () => {
+    _ = run_pack(yard.splits)
     before = yard_pack()
     expect run_pack("buried tick 0 501,50,58 floor\nthird after panel:3 50,50,0\n") == failed(
       2,
@@ -569,7 +567,7 @@ test "bad input comes before a refused start, and leaves the old pack" with scen
 }
 
 test "a split's name that's too long to save is a bad line" with scenarios {
-  in_yard(() => {
+  with_level(yard, () => {
     name = "n".repeat(each(252..=256))
     expect run_pack("first tick 0 70,50,0\n{name} tick 0 70,50,0\n")
       == failed(2, "splits: line 2: a split's name is up to 251 letters, digits, _ and -")
@@ -578,26 +576,26 @@ test "a split's name that's too long to save is a bad line" with scenarios {
 }
 
 test "a split's name can have 251 characters, and an object's 255" with scenarios {
-  in_yard(() => {
+  with_level(yard, () => {
     (split, object) = ("n".repeat(251), "k".repeat(255))
-    write_file("yard.txt", yard.replace("key", object))
-    write_file("run", "20 {object}")
-    expect run_command("build yard.txt -o yard") == CommandResult {}
+    write_file("source", yard.source.replace("key", object))
+    write_file("route", "20 {object}")
+    expect run_command("build source -o level") == CommandResult {}
     expect run_pack("{split} after {object} 70,50,0").exit_code == 0
     expect run_command("show pack/{split}.lvl").stdout.ends_with("state {object} taken\n")
   })
 }
 
 test "pack never replaces its inputs" with scenarios {
-  in_yard(() => {
-    _ = run_pack(yard_splits)
+  with_level(yard, () => {
+    _ = run_pack(yard.splits)
     write_file("splits", "late tick 0 50,50,0\nburied tick 0 50,50,-1\nlid tick 0 50,50,0")
-    input = each("yard", "run", "splits")
-    write_file("pack/lid.lvl", read_file_bytes(input) else panic("no input"))
+    input = each("level", "route", "splits")
+    write_file("pack/lid.lvl", bytes_of(input))
     before = yard_pack()
-    expect run_command("pack {"yard run splits".replace(input, "pack/lid.lvl")} -o ./pack")
+    expect run_command("pack {"level route splits".replace(input, "pack/lid.lvl")} -o ./pack")
       == failed(2, "pack/lid.lvl is an input, so --out can't replace it")
-    expect run_command("pack yard run splits -o {input}")
+    expect run_command("pack level route splits -o {input}")
       == failed(2, "{input} is an input, so --out can't replace it")
     expect yard_pack() == before
   })
@@ -605,8 +603,8 @@ test "pack never replaces its inputs" with scenarios {
 
 test "a link with a level's name comes before a refused start, and leaves the old pack"
     with scenarios {
-  in_yard(() => {
-    _ = run_pack(yard_splits)
+  with_level(yard, () => {
+    _ = run_pack(yard.splits)
     before = yard_pack()
     scenarios.main_host().run_function(() => file_details.make_symlink("lid.lvl", "pack/link.lvl"))
     expect run_pack("lid tick 0 50,50,0\nburied tick 0 50,50,-1\nlink tick 0 50,50,0")
@@ -617,12 +615,12 @@ test "a link with a level's name comes before a refused start, and leaves the ol
 
 test "if the disk fails, pack names the file, and each level is the old one or the new"
     with scenarios {
-  in_yard(() => {
-    _ = run_pack(yard_splits)
+  with_level(yard, () => {
+    _ = run_pack(yard.splits)
     new = yard_pack()
     for name in ["late", "lid", "ramp", "air"] { write_file("pack/{name}.lvl", "old") }
     set_disk_fault(:error_after(each(0..8)), checks_next_run: false)
-    result = run_command("pack yard run splits -o pack")
+    result = run_command("pack level route splits -o pack")
     expect result.exit_code == 3 and result.stdout == ""
     expect result.stderr.starts_with("practice: pack")
     for at, file in yard_pack() { expect file == "old".bytes or file == new[at] }
@@ -630,20 +628,22 @@ test "if the disk fails, pack names the file, and each level is the old one or t
 }
 
 test "whatever fails, pack replaces a level whole or not at all" with scenarios {
-  in_yard(() => {
-    _ = run_pack(yard_splits)
+  with_level(yard, () => {
+    _ = run_pack(yard.splits)
     write_file("splits", "lid tick 0 50,50,0")
-    check_all_or_nothing("pack yard run splits -o pack")
+    check_all_or_nothing("pack level route splits -o pack")
   })
 }
 
 // ## Pruning
 
-const hall = """
+const hall_source = """
   plane 0,0,1 0
   solid
   empty
   switch lever 100,0,32 120,20,64
+  open gate
+  pickup key 100,0,0 120,20,20
   open gate
   door gate 200,0,0 210,100,100
   start 50,50,0 facing 0
@@ -651,6 +651,8 @@ const hall = """
   """
 
 const gate_split = "gate after lever 150,50,0\n"
+const hall = Sample { source: hall_source, route: "30 lever\n", splits: gate_split }
+
 const gate_explained = """
   == gate ==
   The practice level begins at tick 30 of the route.
@@ -670,24 +672,11 @@ const drop_explained = """
 
   """
 
-const prune_hall = "pack hall.lvl route.txt splits.txt -o pack --prune"
+const prune_hall = "pack level route splits -o pack --prune"
 
-// Runs a test's commands on a machine that has `prune_hall`'s inputs, with one split, `gate`, and a
-// practice level that was made from them, `stale`.
-fn in_hall(scene: fn()) {
-  with_tool(() => {
-    write_file("hall.txt", hall)
-    write_file("route.txt", "30 lever\n")
-    write_file("splits.txt", gate_split)
-    expect run_command("build hall.txt -o hall.lvl") == CommandResult {}
-    expect run_command("make hall.lvl route.txt --start 400,50,0 -o stale").exit_code == 0
-    scene()
-  })
-}
-
-fn bytes_of(path: Str) -> List<u8> { read_file_bytes(path) else panic("there's no {path}") }
-
+// Each gets the bytes of `stale`, a practice level that no split asks for.
 fn put_in_pack(names: [Str]) {
+  expect run_command("make level route --start 400,50,0 -o stale").exit_code == 0
   for name in names { write_file("pack/{name}", bytes_of("stale")) }
 }
 
@@ -695,8 +684,8 @@ fn is_in_pack(name: Str) -> Bool { read_file_bytes("pack/{name}") is not none }
 
 test "--prune removes the levels of splits that were renamed or dropped, and nothing else"
     with scenarios {
-  in_hall(() => {
-    write_file("splits.txt", gate_split + "ramp tick 60 300,50,80 floor\n")
+  with_level(hall, () => {
+    write_file("splits", gate_split + "ramp tick 60 300,50,80 floor\n")
     expect run_command(prune_hall)
       == CommandResult { stdout: "{gate_explained}\n== ramp ==\n{drop_explained}" }
 
@@ -704,16 +693,15 @@ test "--prune removes the levels of splits that were renamed or dropped, and not
     put_in_pack(others)
     write_file("pack/Zed.lvl", "not a level\n")
     write_file("pack/ramp-2.lvl", "")
-    write_file("splits.txt", gate_split + "slope tick 60 300,50,80 floor\n")
+    write_file("splits", gate_split + "slope tick 60 300,50,80 floor\n")
     explained = "{gate_explained}\n== slope ==\n{drop_explained}"
-    expect run_command("pack hall.lvl route.txt splits.txt -o pack")
-      == CommandResult { stdout: explained }
+    expect run_command("pack level route splits -o pack") == CommandResult { stdout: explained }
     unpruned = ["gate", "slope"].map(name => read_file_bytes("pack/{name}.lvl"))
 
-    write_file("refused.txt", "shut tick 0 205,50,0\n")
-    refused = run_command("pack hall.lvl route.txt refused.txt -o pack --prune")
+    write_file("refused", "shut tick 0 205,50,0\n")
+    refused = run_command("pack level route refused -o pack --prune")
     expect refused.exit_code == 1 and refused.stdout == "" and refused.stderr.contains("shut")
-    expect run_command("pack hall.lvl route.txt hall.txt -o pack --prune").exit_code == 2
+    expect run_command("pack level route source -o pack --prune").exit_code == 2
 
     expect run_command(prune_hall) == CommandResult { stdout: "{explained}\nRemoved ramp.lvl.\n" }
 
@@ -721,39 +709,28 @@ test "--prune removes the levels of splits that were renamed or dropped, and not
     expect ["Zed.lvl", "ramp-2.lvl"].all(name => is_in_pack(name))
     expect run_command("show pack/ramp.lvl") == failed(2, "pack/ramp.lvl: no such file or folder")
 
-    write_file("splits.txt", gate_split)
-    expect run_command("pack hall.lvl route.txt splits.txt --prune --out pack")
+    write_file("splits", gate_split)
+    expect run_command("pack level route splits --prune --out pack")
       == CommandResult { stdout: "{gate_explained}\nRemoved slope.lvl.\n" }
     for name in others { expect read_file_bytes("pack/{name}") == bytes_of("stale") }
   })
 }
 
-const keep = """
-  plane 0,0,1 0
-  solid
-  empty
-  pickup key 100,0,0 120,20,20
-  open gate
-  door gate 200,0,0 210,100,100
-  start 50,50,0 facing 0
+// Puts two originals in the pack's folder, hall.lvl and cave.lvl, with a file that's no level, and
+// three levels that were made from hall.lvl by a route that takes the key.
+fn mix_originals_into_pack() {
+  write_file("pack/hall.lvl", bytes_of("level"))
+  write_file("cave", hall.source.replace("0,0,1 0", "0,0,1 -10").replace("start 50", "start 60"))
+  expect run_command("build cave -o pack/cave.lvl") == CommandResult {}
+  write_file("pack/scrap.lvl", "not a level\n")
 
-  """
+  write_file("route", "30 key\n")
+  write_file("splits", "early tick 10 70,50,0\nmid after key 150,50,0\nlate tick 60 300,50,0")
+  expect removed_by("pack pack/hall.lvl route splits -o pack --prune") == []
+}
 
-// Runs a test's commands on a machine whose folder `game` has two originals, keep.lvl and cave.lvl,
-// a file that's no level, and three levels that were made from keep.lvl.
-fn in_game(scene: fn()) {
-  with_tool(() => {
-    write_file("keep.txt", keep)
-    write_file("cave.txt", keep.replace("0,0,1 0", "0,0,1 -10").replace("start 50", "start 60"))
-    write_file("route.txt", "30 key\n")
-    write_file("game/scrap.lvl", "not a level\n")
-    write_file("first.txt", "early tick 10 70,50,0\nmid after key 150,50,0\nlate tick 60 300,50,0")
-    expect run_command("build keep.txt -o game/keep.lvl") == CommandResult {}
-    expect run_command("build cave.txt -o game/cave.lvl") == CommandResult {}
-    expect removed_by("pack game/keep.lvl route.txt first.txt -o game --prune") == []
-    scene()
-    for name in ["keep", "cave", "scrap"] { expect read_file_bytes("game/{name}.lvl") is not none }
-  })
+fn are_originals_kept() -> Bool {
+  ["hall.lvl", "cave.lvl", "scrap.lvl"].all(name => is_in_pack(name))
 }
 
 // Runs a `pack` that has to succeed, and returns the names that it lists as removed.
@@ -765,10 +742,11 @@ fn removed_by(command: Str) -> List<Text> {
 
 test "--prune from a practice level keeps its original, and the levels from before it"
     with scenarios {
-  in_game(() => {
-    write_file("rest.txt", "# nothing more\n")
-    write_file("second.txt", "last tick 5 400,50,0\n")
-    expect run_command("pack game/mid.lvl rest.txt second.txt -o game --prune") == CommandResult {
+  with_level(hall, () => {
+    mix_originals_into_pack()
+    write_file("route", "# nothing more\n")
+    write_file("splits", "last tick 5 400,50,0\n")
+    expect run_command("pack pack/mid.lvl route splits -o pack --prune") == CommandResult {
       stdout: """
         == last ==
         The practice level begins at tick 5 of the route.
@@ -779,15 +757,17 @@ test "--prune from a practice level keeps its original, and the levels from befo
 
         """,
     }
+
+    expect are_originals_kept()
   })
 }
 
 test "--prune keeps a copy of the level that it was given" with scenarios {
-  in_game(() => {
-    write_file("copy.lvl", bytes_of("game/keep.lvl"))
-    write_file("third.txt", "{"n".repeat(251)} after key 150,50,0 facing 359\n")
-    expect removed_by("pack copy.lvl route.txt third.txt -o game --prune")
-      == ["early", "late", "mid"]
+  with_level(hall, () => {
+    mix_originals_into_pack()
+    write_file("splits", "{"n".repeat(251)} after key 150,50,0 facing 359\n")
+    expect removed_by(prune_hall) == ["early", "late", "mid"]
+    expect are_originals_kept()
   })
 }
 
@@ -824,14 +804,14 @@ fn altered(edit rng: Rng, file: [u8]) -> List<u8> {
 test "--prune removes just the old levels that could have been made from the given one" (seed: u64)
     with scenarios {
   var rng = random.new(seed)
-  with_tool(() => {
+  with_files([], () => {
     // A family of levels, each cut from an earlier one, and an altered copy of each.
     played = samples.random_level(edit rng)
     write_file("pack/cut0.lvl", level_file.encode(played))
     for id in 1..4 {
-      write_file("run", samples.route_text(samples.random_touches(edit rng, played)))
+      write_file("route", samples.route_text(samples.random_touches(edit rng, played)))
       options = "--tick {rng.below(10)} --start {rng.between(100, 101)},0,0 -o pack/cut{id}.lvl"
-      expect run_command("make pack/cut{rng.below(id)}.lvl run {options}").exit_code == 0
+      expect run_command("make pack/cut{rng.below(id)}.lvl route {options}").exit_code == 0
     }
 
     for id in 0..4 {
@@ -839,17 +819,17 @@ test "--prune removes just the old levels that could have been made from the giv
     }
 
     names = ["cut", "odd"].flat_map(kind => List.filled_by(4, id => "{kind}{id}"))
-    write_file("given", bytes_of("pack/cut{rng.below(4)}.lvl"))
+    write_file("level", bytes_of("pack/cut{rng.below(4)}.lvl"))
     write_file("splits", "new tick 0 200,0,0")
 
-    expected = names.filter(name => could_be_made_from("pack/{name}.lvl", "given"))
-    expect removed_by("pack given run splits -o pack --prune") == expected
+    expected = names.filter(name => could_be_made_from("pack/{name}.lvl", "level"))
+    expect removed_by("pack level route splits -o pack --prune") == expected
     expect names.filter(name => not is_in_pack("{name}.lvl")) == expected
   })
 }
 
 test "--prune stops at an old level that it can't read" with scenarios {
-  in_hall(() => {
+  with_level(hall, () => {
     put_in_pack(["a.lvl", "b.lvl", "c.lvl"])
     scenarios.main_host().run_function(() => file_details.chmod("pack/b.lvl", 0o200))
     expect run_command(prune_hall) == CommandResult {
@@ -862,7 +842,7 @@ test "--prune stops at an old level that it can't read" with scenarios {
 }
 
 test "--prune keeps a level that was saved over a file in another case" with scenarios {
-  in_hall(() => {
+  with_level(hall, () => {
     ignores_case = each(true, false)
     scenarios.main_host().edit_disk(disk => { disk.ignores_case = ignores_case })
     put_in_pack(["Gate.lvl", "ramp.lvl"])
@@ -874,9 +854,9 @@ test "--prune keeps a level that was saved over a file in another case" with sce
 }
 
 test "--prune keeps an input that's named like an old level" with scenarios {
-  in_hall(() => {
-    input = each("hall.lvl", "route.txt", "splits.txt")
-    contents = read_file_bytes(input) else panic("no input")
+  with_level(hall, () => {
+    input = each("level", "route", "splits")
+    contents = bytes_of(input)
     write_file("pack/mine.lvl", contents)
     put_in_pack(["a.lvl", "z.lvl"])
     expect run_command(prune_hall.replace(input, "./pack/mine.lvl"))
@@ -886,7 +866,7 @@ test "--prune keeps an input that's named like an old level" with scenarios {
 }
 
 test "whichever call of the disk fails, --prune stops there and says what it did" with scenarios {
-  in_hall(() => {
+  with_level(hall, () => {
     old_levels = ["a.lvl", "b.lvl"]
     _ = run_command(prune_hall)
     new = read_file_bytes("pack/gate.lvl")
@@ -922,8 +902,8 @@ test "whichever call of the disk fails, --prune stops there and says what it did
 }
 
 test "--prune removes nothing unless every level was saved" with scenarios {
-  in_hall(() => {
-    write_file("splits.txt", gate_split + "stuck tick 0 50,50,0\n")
+  with_level(hall, () => {
+    write_file("splits", gate_split + "stuck tick 0 50,50,0\n")
     put_in_pack(["a.lvl", "stuck.lvl/notes.txt"])
     result = run_command(prune_hall)
     expect result.exit_code == 3 and result.stderr.starts_with("practice: pack/stuck.lvl: ")
@@ -932,7 +912,7 @@ test "--prune removes nothing unless every level was saved" with scenarios {
 }
 
 test "--prune works on a disk that can't sync a folder" with scenarios {
-  in_hall(() => {
+  with_level(hall, () => {
     put_in_pack(["a.lvl"])
     scenarios.main_host().edit_disk(disk => { disk.can_sync_folders = false })
     expect run_command(prune_hall) == CommandResult { stdout: "{gate_explained}\nRemoved a.lvl.\n" }
@@ -940,7 +920,7 @@ test "--prune works on a disk that can't sync a folder" with scenarios {
 }
 
 test "two runs can prune the same pack at once" with scenarios {
-  in_hall(() => {
+  with_level(hall, () => {
     put_in_pack(["a.lvl", "b.lvl"])
     (first, second) = (scenarios.start_command(prune_hall), scenarios.start_command(prune_hall))
     expect first.wait_for_exit(10s) == 0 and second.wait_for_exit(10s) == 0
