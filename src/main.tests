@@ -682,37 +682,68 @@ fn put_in_pack(names: [Str]) {
 
 fn is_in_pack(name: Str) -> Bool { read_file_bytes("pack/{name}") is not none }
 
-test "--prune removes the levels of splits that were renamed or dropped, and nothing else"
-    with scenarios {
-  with_level(hall, () => {
-    write_file("splits", gate_split + "ramp tick 60 300,50,80 floor\n")
-    expect run_command(prune_hall)
-      == CommandResult { stdout: "{gate_explained}\n== ramp ==\n{drop_explained}" }
+// Gives the pack a second split, and returns what `pack` should print for the two.
+fn set_second_split(name: Str) -> Text {
+  write_file("splits", "{gate_split}{name} tick 60 300,50,80 floor\n")
+  "{gate_explained}\n== {name} ==\n{drop_explained}"
+}
 
+test "--prune prints only the explanations if there's nothing to remove" with scenarios {
+  with_level(hall, () => {
+    explained = set_second_split("ramp")
+    expect run_command(prune_hall) == CommandResult { stdout: explained }
+  })
+}
+
+test "a renamed split's level stays until --prune, which saves the same levels" with scenarios {
+  with_level(hall, () => {
+    _ = set_second_split("ramp")
+    expect run_command(prune_hall).exit_code == 0
+    explained = set_second_split("slope")
+    expect run_command("pack level route splits -o pack") == CommandResult { stdout: explained }
+    expect is_in_pack("ramp.lvl")
+    unpruned = ["gate", "slope"].map(name => bytes_of("pack/{name}.lvl"))
+
+    expect run_command(prune_hall) == CommandResult { stdout: "{explained}\nRemoved ramp.lvl.\n" }
+    expect run_command("show pack/ramp.lvl") == failed(2, "pack/ramp.lvl: no such file or folder")
+    expect ["gate", "slope"].map(name => bytes_of("pack/{name}.lvl")) == unpruned
+  })
+}
+
+test "--prune removes the level of a split that was dropped" with scenarios {
+  with_level(hall, () => {
+    _ = set_second_split("slope")
+    expect run_command(prune_hall).exit_code == 0
+    write_file("splits", gate_split)
+    expect run_command("pack level route splits --prune --out pack")
+      == CommandResult { stdout: "{gate_explained}\nRemoved slope.lvl.\n" }
+  })
+}
+
+test "pack leaves files that aren't named like levels, or don't hold one" with scenarios {
+  with_level(hall, () => {
     others = ["gate.LVL", "gate.lvl.bak", "my best.lvl", "notes.txt", "kept.lvl/deep.lvl"]
-    put_in_pack(others)
+    put_in_pack(others + ["ramp.lvl"])
     write_file("pack/Zed.lvl", "not a level\n")
     write_file("pack/ramp-2.lvl", "")
-    write_file("splits", gate_split + "slope tick 60 300,50,80 floor\n")
-    explained = "{gate_explained}\n== slope ==\n{drop_explained}"
-    expect run_command("pack level route splits -o pack") == CommandResult { stdout: explained }
-    unpruned = ["gate", "slope"].map(name => read_file_bytes("pack/{name}.lvl"))
+    expect run_command("pack level route splits -o pack")
+      == CommandResult { stdout: gate_explained }
+    expect run_command(prune_hall)
+      == CommandResult { stdout: "{gate_explained}\nRemoved ramp.lvl.\n" }
+    for name in others { expect read_file_bytes("pack/{name}") == bytes_of("stale") }
+    expect is_in_pack("Zed.lvl") and is_in_pack("ramp-2.lvl")
+  })
+}
 
+test "--prune removes nothing if a split is refused or bad" with scenarios {
+  with_level(hall, () => {
+    expect run_command(prune_hall).exit_code == 0
+    put_in_pack(["ramp.lvl"])
     write_file("refused", "shut tick 0 205,50,0\n")
     refused = run_command("pack level route refused -o pack --prune")
     expect refused.exit_code == 1 and refused.stdout == "" and refused.stderr.contains("shut")
     expect run_command("pack level route source -o pack --prune").exit_code == 2
-
-    expect run_command(prune_hall) == CommandResult { stdout: "{explained}\nRemoved ramp.lvl.\n" }
-
-    expect ["gate", "slope"].map(name => read_file_bytes("pack/{name}.lvl")) == unpruned
-    expect ["Zed.lvl", "ramp-2.lvl"].all(name => is_in_pack(name))
-    expect run_command("show pack/ramp.lvl") == failed(2, "pack/ramp.lvl: no such file or folder")
-
-    write_file("splits", gate_split)
-    expect run_command("pack level route splits --prune --out pack")
-      == CommandResult { stdout: "{gate_explained}\nRemoved slope.lvl.\n" }
-    for name in others { expect read_file_bytes("pack/{name}") == bytes_of("stale") }
+    expect is_in_pack("gate.lvl") and is_in_pack("ramp.lvl")
   })
 }
 
@@ -765,14 +796,27 @@ test "--prune from a practice level keeps its original, and the levels from befo
 test "--prune keeps a copy of the level that it was given" with scenarios {
   with_level(hall, () => {
     mix_originals_into_pack()
-    write_file("splits", "{"n".repeat(251)} after key 150,50,0 facing 359\n")
+    write_file("splits", "new after key 150,50,0\n")
     expect removed_by(prune_hall) == ["early", "late", "mid"]
-    expect are_originals_kept()
+    expect are_originals_kept()  // hall.lvl is the copy.
   })
 }
 
-// The ticket's rule, going by what `show` prints.
-fn could_be_made_from(path: Str, given: Str) -> Bool {
+test "--prune works with the longest name and the largest facing that a split can have"
+    with scenarios {
+  with_level(hall, () => {
+    longest = "n".repeat(251)
+    put_in_pack(["a.lvl"])
+    write_file("splits", "{longest} after lever 150,50,0 facing 359\n")
+    expect removed_by(prune_hall) == ["a"]
+    expect is_in_pack("{longest}.lvl")
+  })
+}
+
+// A model of README.md's rule for what may be pruned, going by what `show` prints: a whole level
+// with the given one's walls and objects, in which all that's spent or taken is still so, and that
+// isn't a copy of it.
+fn model_may_prune(path: Str, given: Str) -> Bool {
   (shown, shown_given) = (run_command("show {path}"), run_command("show {given}"))
   used_up = shown_given.stdout.lines()
     .filter(line => line.words().list() is ["state", _, "spent" | "taken"])
@@ -822,7 +866,7 @@ test "--prune removes just the old levels that could have been made from the giv
     write_file("level", bytes_of("pack/cut{rng.below(4)}.lvl"))
     write_file("splits", "new tick 0 200,0,0")
 
-    expected = names.filter(name => could_be_made_from("pack/{name}.lvl", "level"))
+    expected = names.filter(name => model_may_prune("pack/{name}.lvl", "level"))
     expect removed_by("pack level route splits -o pack --prune") == expected
     expect names.filter(name => not is_in_pack("{name}.lvl")) == expected
   })
