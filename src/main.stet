@@ -19,7 +19,7 @@ import ./route { Route }
 import ./source
 import ./splits
 
-part main/packing, main/checks, main/specs
+part main/packing, main/pruning, main/checks, main/specs
 
 // Rewrites a level to begin partway through a route. FORMAT.md describes the files.
 type Command =
