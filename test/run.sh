@@ -1,23 +1,6 @@
 #!/bin/sh
 # Tests the output and exit codes of the built program, $PROGRAM. It runs in an empty folder.
-set -eu
-demo=$(dirname "$0")/../demo
-
-# Runs a command, saves what it prints in the files out and err, and checks its exit code.
-expect_exit() {
-  expected_code=$1
-  shift
-  code=0
-  "$@" > out 2> err || code=$?
-  if [ "$code" != "$expected_code" ]; then
-    echo "$*: expected exit code $expected_code, but got $code: $(cat err)"
-    exit 1
-  fi
-}
-
-expect_text() {
-  grep -qF -- "$2" "$1" || { echo "expected '$2' in $1, but got: $(cat "$1")"; exit 1; }
-}
+. "$(dirname "$0")/helpers.sh"
 
 expect_exit 0 "$PROGRAM" build "$demo/foundry.txt" -o foundry.lvl
 expect_exit 0 "$PROGRAM" make foundry.lvl "$demo/route.txt" --tick 1590 --start 1200,256,0 -o jump.lvl
@@ -30,44 +13,6 @@ cmp -n $((8 + geometry_size)) foundry.lvl jump.lvl
 expect_exit 1 "$PROGRAM" make foundry.lvl "$demo/route.txt" --start 1484,256,100 -o never.lvl
 expect_text err 'inside a wall'
 test ! -e never.lvl
-
-ln -s foundry.lvl link.lvl
-expect_exit 2 "$PROGRAM" make foundry.lvl "$demo/route.txt" --start 64,64,0 -o link.lvl
-expect_text err 'is an input'
-
-make_jump() { "$PROGRAM" make foundry.lvl "$demo/route.txt" --tick 1590 --start 1200,256,0 "$@"; }
-
-# The explanation goes to standard output, so the level can't, by any name, in a file or a pipe.
-ln -s /dev/stdout to_stdout
-ln -s out to_out
-ln out also_out
-for name in /dev/stdout /dev/fd/1 to_stdout out to_out also_out; do
-  expect_exit 2 make_jump -o $name
-  expect_text err 'is standard output'
-  test ! -s out
-done
-
-for name in /dev/stdout /dev/fd/1 to_stdout; do
-  { make_jump -o $name 2> err || echo "exit code $?"; } | cat > out
-  test "$(cat out)" = 'exit code 2'
-  expect_text err 'is standard output'
-done
-
-# Both may be thrown away, and `build` prints nothing, so it can write to a pipe.
-make_jump -o /dev/null > /dev/null
-"$PROGRAM" build "$demo/foundry.txt" -o /dev/stdout | cmp - foundry.lvl
-
-# A file that's named by its descriptor can't be replaced in one step, so it's refused.
-cp jump.lvl old.lvl
-expect_exit 2 prlimit --fsize=500 \
-  "$PROGRAM" make foundry.lvl "$demo/route.txt" --start 64,256,0 -o /dev/fd/3 3<> old.lvl
-expect_text err "/dev/fd/3 can't be saved safely"
-cmp jump.lvl old.lvl
-expect_exit 2 prlimit --fsize=500 "$PROGRAM" build "$demo/foundry.txt" -o /dev/stdout
-test ! -s out
-append_level() { "$PROGRAM" build "$demo/foundry.txt" -o /dev/stdout >> old.lvl; }
-expect_exit 2 append_level
-cmp jump.lvl old.lvl
 
 pack() { "$PROGRAM" pack foundry.lvl "$demo/route.txt" "$@"; }
 
@@ -83,19 +28,13 @@ expect_exit 1 pack refused -o never
 expect_exit 2 pack bad -o never
 test ! -e never
 
-# No level goes to standard output, over an input, or through a link to another level.
+# No level goes through a link, to an input or to another level.
 printf 'a tick 0 64,64,0\nb tick 40 64,64,0\n' > two
-mkdir same_out same_input leaves linked
-ln out same_out/b.lvl
-ln two same_input/b.lvl
+mkdir leaves linked
 ln -s ../foundry.lvl leaves/b.lvl
-for folder in same_out same_input leaves; do
-  expect_exit 2 pack two -o $folder
-  test ! -e $folder/a.lvl
-done
+expect_exit 2 pack two -o leaves
+test ! -e leaves/a.lvl
 
-expect_exit 2 pack two -o /dev/stdout
-expect_text err 'is standard output'
 ln -s a.lvl linked/b.lvl
 expect_exit 2 pack two -o linked
 test "$(cat err)" = "practice: linked/b.lvl is a symbolic link, so a level can't be saved there"
