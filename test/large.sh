@@ -1,6 +1,6 @@
 #!/bin/sh
 # Runs each command on a level that's far larger and deeper than a real one.
-set -eu
+. "$(dirname "$0")/helpers.sh"
 count=200000
 
 # The tree is `count` planes deep. Then come 2,001 planes that all cut the player's box, and make a
@@ -20,19 +20,17 @@ awk -v count=$count 'BEGIN { for (i = 0; i < count; i++) print i, "plate" }' > r
 
 "$PROGRAM" build source -o level
 "$PROGRAM" make level route --tick 3000001 --start 0,0,0 -o practice > explanation
-test "$(grep -c '1 of 1, spent' explanation)" = $count
+expect test "$(grep -c '1 of 1, spent' explanation)" = $count
 
 "$PROGRAM" show practice > listing
-test "$(grep -c '^pending slow' listing)" = $count
-grep -qx 'pending slow 999999' listing
-grep -qx 'state gate open' listing
+expect test "$(grep -c '^pending slow' listing)" = $count
+expect grep -qx 'pending slow 999999' listing
+expect grep -qx 'state gate open' listing
 "$PROGRAM" build listing -o again
-cmp practice again
+expect cmp practice again
 
-code=0
-"$PROGRAM" make level route --start 0,0,-20 -o never 2> err || code=$?
-test $code = 1
-grep -q 'inside a wall' err
+expect_exit 1 "$PROGRAM" make level route --start 0,0,-20 -o never
+expect_text err 'inside a wall'
 
 # A drop from the highest start there is, down a shaft past `count` storeys.
 awk -v count=$count 'BEGIN {
@@ -41,7 +39,7 @@ awk -v count=$count 'BEGIN {
 }' > source
 "$PROGRAM" build source -o tower
 timeout 60 "$PROGRAM" make tower /dev/null --start 0,0,2147483591 --floor -o practice > explanation
-grep -q " 0,0,$((100 - 100 * count))  dropped from" explanation
+expect grep -q " 0,0,$((100 - 100 * count))  dropped from" explanation
 
 # A pack of the first level. Playing on to the route's last touch would take minutes, and no split
 # needs that, not even the one that's counted back from it.
@@ -51,13 +49,13 @@ early 4291967294 before plate:$((count + 1)) 0,0,100 floor
 first after plate 0,0,2000000000 floor facing 90
 END
 timeout 60 "$PROGRAM" pack level route splits -o pack > explanation
-cmp again pack/early.lvl
+expect cmp again pack/early.lvl
 
 # Prune some old levels of that size.
 for name in a b c; do cp again pack/$name.lvl; done
 timeout 60 "$PROGRAM" pack level route splits -o pack --prune > pruned
 { cat explanation; echo; printf 'Removed %s.lvl.\n' a b c; } | cmp - pruned
-test "$(cd pack && echo *)" = 'early.lvl first.lvl'
+expect_files pack early.lvl first.lvl
 
 # Prune a folder of 20,000 small ones. The shell's own printf writes each, which is quicker than cp.
 printf 'empty\nstart 0,0,0 facing 0\n' > source
@@ -69,4 +67,4 @@ awk 'BEGIN { for (i = 0; i < 20000; i++) print "rooms/old" i ".lvl" }' > old
 while read -r file; do printf "$escaped" > "$file"; done < old
 timeout 60 "$PROGRAM" pack room /dev/null splits -o rooms --prune > pruned
 { cat explanation; echo; LC_ALL=C sort old | sed 's|rooms/\(.*\)|Removed \1.|'; } | cmp - pruned
-test "$(cd rooms && echo *)" = only.lvl
+expect_files rooms only.lvl
