@@ -31,37 +31,7 @@ pub fn make(
   start: Start,
   on_floor: Bool = false,
 ) -> Practice {
-  claim if succeeds {
-    level_file.is_file_of(result.file, original.fixed_bytes(), result.opening)
-  }
-
-  claim if succeeds { result.file == original.with_opening(result.opening) }
-
-  claim if succeeds {
-    result.run.game.now == tick and result.run.game.is_saved_in(result.opening)
-  }
-
   spec outcome = rules.outcome(original.level, taken.touches, tick)
-
-  // The statuses and events are just those that the game's rules give for this route and tick.
-  claim if succeeds { outcome.is_saved_in(result.opening) }
-
-  // An event that the level had, or that a signal started, has gone off once, on its own tick, if
-  // that has come. Otherwise it's pending, with the ticks that it has left. There are no others.
-  claim if succeeds {
-    every event: Event {
-      is_real = history.was_started(event, original.level.objects, original.level.opening, outcome)
-      outcome.gone_off.count_of(event) == Int(is_real and event.tick <= tick)
-        and game.has_pending(result.opening, event.tick - tick, event.delay)
-          == (is_real and event.tick > tick)
-    }
-  }
-
-  // The statuses and events are ones that this level can have, in the order that its file needs.
-  claim if succeeds {
-    level.are_possible(original.level.objects, result.opening.statuses)
-      and level.are_events_of(original.level.objects, result.opening.pending)
-  }
 
   // A start is accepted just if there's room for the player, and any floor that was asked for, with
   // the doors as the rules leave them.
@@ -86,6 +56,15 @@ pub fn make(
       }
   }
 
+  // The statuses and events are just those that the game's rules give for this route and tick.
+  claim if succeeds { outcome.is_saved_in(result.opening) }
+
+  // The statuses and events are ones that this level can have, in the order that its file needs.
+  claim if succeeds {
+    level.are_possible(original.level.objects, result.opening.statuses)
+      and level.are_events_of(original.level.objects, result.opening.pending)
+  }
+
   // What was spent in the original is spent in the practice level.
   claim if succeeds {
     game.stays_spent(original.level.opening.statuses, result.opening.statuses)
@@ -107,13 +86,24 @@ pub fn make(
     }
   }
 
-  // An event of the original's that isn't due yet is still pending, less the ticks that passed.
+  // An event that the level had, or that a signal started, has gone off once, on its own tick, if
+  // that has come. Otherwise it's pending, with the ticks that it has left. There are no others.
   claim if succeeds {
-    every event in original.level.opening.pending {
-      if event.ticks_left > tick {
-        game.has_pending(result.opening, event.ticks_left - tick, event.delay)
-      }
+    every event: Event {
+      is_real = history.was_started(event, original.level.objects, original.level.opening, outcome)
+      outcome.gone_off.count_of(event) == Int(is_real and event.tick <= tick)
+        and game.has_pending(result.opening, event.tick - tick, event.delay)
+          == (is_real and event.tick > tick)
     }
+  }
+
+  // The file is the original's with just the opening replaced. `with_opening` claims which bytes
+  // that gives.
+  claim if succeeds { result.file == original.with_opening(result.opening) }
+
+  // The game that the explanation is written from is the one that was saved, at that tick.
+  claim if succeeds {
+    result.run.game.now == tick and result.run.game.is_saved_in(result.opening)
   }
 
   run = play(original.level, taken, tick)
@@ -124,12 +114,6 @@ pub fn make(
   Practice { file: original.with_opening(opening), opening, asked, player_box, run }
 }
 
-spec fn keeps_pending(played: Level, current: Game) -> Bool {
-  every event in played.opening.pending {
-    if event.ticks_left > current.now { current.has_event(event.ticks_left, event.delay) }
-  }
-}
-
 fn play(played: Level, taken: Route, last_tick: Tick) -> Run {
   claim result.game.now == last_tick
   claim result.game.objects == played.objects and result.game.began == played.opening
@@ -138,7 +122,6 @@ fn play(played: Level, taken: Route, last_tick: Tick) -> Run {
     and result.game.world == rules.outcome(played, taken.touches, last_tick)
   claim game.stays_spent(played.opening.statuses, result.game.statuses)
   claim history.accounts_for_touches(played, taken.touches, last_tick, result.game.statuses)
-  claim keeps_pending(played, result.game)
 
   var run = Run { game: Game(played), ineffective: [], left_out: 0 }
   for at, touch in taken.touches {
