@@ -5,7 +5,9 @@ import ./geometry { Area, Point, Tree }
 pub type Id = u32
 pub type Name = Text where is_name(it)
 pub type Positive = u32 where it >= 1
-pub type Degrees = u16 where it < 360
+pub type Degrees = u16 where it <= max_degrees
+
+pub const max_degrees = 359
 
 pub data Object { name: Name, kind: Kind, links: List<Link> = [] }
 
@@ -116,6 +118,8 @@ pub Invalid is Shown {
 pub fn is_name(text: Str) -> Bool {
   1 <= text.size <= 255 and text.bytes.all(b => b.is_letter() or b.is_digit() or b is '_' | '-')
 }
+
+pub fn read_degrees(text: Str) -> Degrees? { Degrees.of(try text.to_int()) }
 
 pub fn Kind.word(self) -> Str {
   match self {

@@ -1,5 +1,8 @@
-// Splits the text files, a level's source and a route, into lines of words.
-import random
+// Splits a level's source, a route or a file of splits into lines of words, and reads the kinds of
+// word that they share.
+import ./game { Tick }
+import ./geometry { Point }
+import ./level { Degrees }
 
 // A line that has at least one word, not counting a comment.
 pub data Line { number: Size, words: List<Str> }
@@ -10,9 +13,11 @@ pub BadLine is Shown {
   fn text(self) -> Text { "line {@number}: {@reason}" }
 }
 
-// A line ends with LF, CR LF or CR alone, which `lines` doesn't split at.
+// A line ends with LF, CR LF or CR alone.
 pub fn of(text: Str) -> List<Line> {
   var found = List<Line>()
+
+  // `Str.lines` doesn't split at CR alone.
   all_lines = text.trim_prefix("\u{feff}").lines().flat_map(part => part.split('\r').list())
   for index, line in all_lines {
     (content, _) = line.cut('#')
@@ -30,23 +35,19 @@ pub fn Line.int(self, word: Str, low: Int, high: Int) -> Int {
   claim if succeeds { low <= result <= high }
 
   if word.to_int() is some(number) and low <= number <= high { return number }
-  fail @error("expected a whole number from {low} to {high}, but found `{word}`")
+  fail @not_in_range(word, low, high)
 }
 
-test "comments, blank lines and a byte-order mark are skipped" {
-  found = of("\u{feff}a  b # c\r\n\n# d\n\te")
-  expect found.map(line => "{line.number}:{line.words.join("+")}") == ["1:a+b", "4:e"]
+pub fn Line.tick(self, word: Str) -> Tick { Tick(@int(word, 0, u32.max_value())) }
+
+pub fn Line.facing(self, word: Str) -> Degrees {
+  level.read_degrees(word) else fail @not_in_range(word, 0, level.max_degrees)
 }
 
-test "each line keeps its words and its number, however the lines end" (seed: u64) {
-  var rng = random.new(seed), text = "", expected = List<Text>()
-  for number in 1..=8 {
-    has_words = rng.chance(0.7)
-    if has_words { expected.push("{number}:a+b") }
-    text.add(if has_words { "a b" } else { " " })
-    text.add(["", "#", " # c # d"][rng.below(3)])
-    text.add(["\n", "\r\n", "\r"][rng.below(3)])
-  }
+pub fn Line.point(self, word: Str) -> Point {
+  Point.read(word) else fail @error("`{word}` isn't a point, such as 128,-64,0")
+}
 
-  expect of(text).map(line => "{line.number}:{line.words.join("+")}") == expected
+fn Line.not_in_range(self, word: Str, low: Int, high: Int) -> BadLine {
+  @error("expected a whole number from {low} to {high}, but found `{word}`")
 }

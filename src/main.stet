@@ -45,9 +45,9 @@ Facing is Shown {
 }
 
 Facing is FromText {
-  misfit = "has to be an integer from 0 to 359"
+  misfit = "has to be an integer from 0 to {level.max_degrees}"
 
-  fn read(text: Str) -> Facing? { Facing { degrees: try Degrees.of(try text.to_int()) } }
+  fn read(text: Str) -> Facing? { Facing { degrees: try level.read_degrees(text) } }
 }
 
 data PackOptions {

@@ -27,7 +27,7 @@ pub fn parse(text: Str, objects: [Object]) -> Route {
     invariant are_written_as(touches, written[..at], objects)
 
     [tick_word, name] = line.words else fail line.error("expected a tick and an object's name")
-    tick = Tick(line.int(tick_word, 0, u32.max_value()))
+    tick = line.tick(tick_word)
     if touches.last() is some(previous) and tick < previous.tick {
       fail line.error("tick {tick} is earlier than tick {previous.tick}, on line {previous.line}")
     }

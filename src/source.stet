@@ -1,5 +1,5 @@
 // Reads a level's source, the text form that FORMAT.md describes.
-import ./geometry { Area, Node, Plane, Point, Tree }
+import ./geometry { Area, Node, Plane, Tree }
 import ./level {
   Action, Id, Kind, Level, Link, Name, Object, Opening, Pending, Positive, Sensor, Start, Status,
 }
@@ -68,7 +68,7 @@ fn Draft.add(edit self, line: Line) {
     ["delay", _, ticks] => @add_object(line, :delay(positive(line, ticks)))
     ["start", position, "facing", degrees] => {
       if @start is not none { fail line.error("there's already a start") }
-      @start = Start { position: point(line, position), facing: u16(line.int(degrees, 0, 359)) }
+      @start = Start { position: line.point(position), facing: line.facing(degrees) }
     }
     ["state", name, word] => {
       id = @id(line, name)
@@ -123,17 +123,13 @@ fn plane(line: Line, normal: Str, offset: Str) -> Plane {
 }
 
 fn area(line: Line, low_word: Str, high_word: Str) -> Area {
-  low = point(line, low_word)
-  high = point(line, high_word)
+  low = line.point(low_word)
+  high = line.point(high_word)
   if not geometry.is_below(low, high) {
     fail line.error("{low} has to be below {high} on every axis")
   }
 
   Area { low, high }
-}
-
-pub fn point(line: Line, word: Str) -> Point {
-  Point.read(word) else fail line.error("`{word}` isn't a point, such as 128,-64,0")
 }
 
 fn positive(line: Line, word: Str) -> Positive { Positive(line.int(word, 1, u32.max_value())) }

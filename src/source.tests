@@ -1,3 +1,5 @@
+import ./geometry { Point }
+
 const world = "empty\nstart 0,0,0 facing 0\n"
 
 // Returns the message for a source that has these lines from line 3 on.

@@ -6,7 +6,6 @@ import ./history
 import ./level { Degrees, Level, Name, Start }
 import ./lines { Line }
 import ./route { Route, Touch }
-import ./source
 
 // A name, and the options that `make` would be given.
 pub data Split { name: Name, line: Size, tick: Tick, start: Start, on_floor: Bool }
@@ -105,7 +104,7 @@ spec fn is_touched_on(tick: Int, word: Str, played: Level, taken: Route) -> Bool
   nth = if count is some(digits) { parsed_int(digits) else 0 } else { 1 }
   any id, object in played.objects {
     object.name == name
-      and ticks_of(id, played, taken.touches).get(nth - 1) is some(found)
+      and ticks_that_count(id, played, taken.touches).get(nth - 1) is some(found)
       and found == tick
   }
 }
@@ -113,16 +112,17 @@ spec fn is_touched_on(tick: Int, word: Str, played: Level, taken: Route) -> Bool
 spec fn are_timings_of(timings: Timings, played: Level, taken: Route) -> Bool {
   every name, ticks in timings {
     any id, object in played.objects {
-      object.name == name and ticks == ticks_of(id, played, taken.touches)
+      object.name == name and ticks == ticks_that_count(id, played, taken.touches)
     }
   }
 }
 
 fn read_split(line: Line, timings: Timings, usual_facing: Degrees) -> Split {
   (tick, rest) = match line.words {
-    [_, "tick", tick, _, ..] => (Tick(line.int(tick, 0, u32.max_value())), line.words[3..])
-    [_, "after", touch, _, ..] => (tick_of(line, touch, timings), line.words[3..])
-    [_, lead, "before", touch, _, ..] => (tick_before(line, lead, touch, timings), line.words[4..])
+    [_, "tick", tick, _, ..] => (line.tick(tick), line.words[3..])
+    [_, "after", touch, _, ..] => (read_touch(line, touch, timings), line.words[3..])
+    [_, lead, "before", touch, _, ..] =>
+      (read_before_touch(line, lead, touch, timings), line.words[4..])
     else => fail line.error(
       "expected a name, then `tick N`, `after OBJECT` or `N before OBJECT`, and then a point"
     )
@@ -133,19 +133,19 @@ fn read_split(line: Line, timings: Timings, usual_facing: Degrees) -> Split {
   }
 
   name = Name(line.words[0])
-  position = source.point(line, rest[0])
+  position = line.point(rest[0])
   on_floor = rest is [_, "floor", ..]
   facing = match rest[if on_floor { 2 } else { 1 }..] {
     [] => usual_facing
-    ["facing", degrees] => Degrees(line.int(degrees, 0, 359))
+    ["facing", degrees] => line.facing(degrees)
     else => fail line.error("only `floor` and then `facing DEGREES` can follow the point")
   }
 
   Split { name, line: line.number, tick, start: Start { position, facing }, on_floor }
 }
 
-// Reads `OBJECT` or `OBJECT:N`.
-fn tick_of(line: Line, word: Str, timings: Timings) -> Tick {
+// Returns the tick of the touch that `OBJECT` or `OBJECT:N` names.
+fn read_touch(line: Line, word: Str, timings: Timings) -> Tick {
   (name, count) = word.cut(':')
   ticks = timings.get(name) else fail line.error("the level has no object called `{name}`")
   nth = if count is some(digits) { line.int(digits, 1, u32.max_value()) } else { 1 }
@@ -154,9 +154,9 @@ fn tick_of(line: Line, word: Str, timings: Timings) -> Tick {
   )
 }
 
-fn tick_before(line: Line, lead_word: Str, word: Str, timings: Timings) -> Tick {
+fn read_before_touch(line: Line, lead_word: Str, word: Str, timings: Timings) -> Tick {
   lead = line.int(lead_word, 1, u32.max_value())
-  touched = tick_of(line, word, timings)
+  touched = read_touch(line, word, timings)
   Tick.of(touched - lead) else fail line.error(
     "`{word}` is touched on tick {touched}, so {lead} before it is before tick 0"
   )
@@ -169,12 +169,15 @@ fn tick_before(line: Line, lead_word: Str, word: Str, timings: Timings) -> Tick 
 fn counted_ticks(played: Level, taken: Route) -> List<List<Tick>> {
   require every touch in taken.touches { played.objects[touch.object].kind.is_touchable() }
   claim result.size == played.objects.size
-  claim every id, ticks in result { ticks == ticks_of(id, played, taken.touches) }
+  claim every id, ticks in result { ticks == ticks_that_count(id, played, taken.touches) }
 
   var is_spent = played.opening.statuses.map(status => status is :spent)
   var ticks = List.filled(played.objects.size, List<Tick>())
   for at, touch in taken.touches {
-    invariant every id, so_far in ticks { so_far == ticks_of(id, played, taken.touches[..at]) }
+    invariant every id, so_far in ticks {
+      so_far == ticks_that_count(id, played, taken.touches[..at])
+    }
+
     invariant every id, object in played.objects {
       is_spent[id]
         == (played.opening.statuses[id] is :spent
@@ -201,10 +204,11 @@ fn counted_ticks(played: Level, taken: Route) -> List<List<Tick>> {
   ticks
 }
 
-spec fn ticks_of(id: Int, played: Level, touches: [Touch]) -> [Tick] {
+// The ticks on which the object was touched while it wasn't spent, with any pickup that it needs.
+spec fn ticks_that_count(id: Int, played: Level, touches: [Touch]) -> [Tick] {
   last = touches.last() else return []
   earlier = touches[..touches.size - 1]
-  before = ticks_of(id, played, earlier)
+  before = ticks_that_count(id, played, earlier)
   is_spent = played.opening.statuses.get(id) == :spent
     or (before.size > 0 and played.objects.get(id) is some(object) and history.is_once(object))
   counts = last.object == id and not is_spent and history.has_needs_of(id, played, earlier)

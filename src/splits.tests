@@ -2,6 +2,7 @@ import random
 import ./level_file
 import ./practice
 import ./samples
+import ./source
 
 fn read(text: Str) -> List<Split> {
   played = source.parse("""
