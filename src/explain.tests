@@ -2,7 +2,7 @@ import random
 import ./level { Opening }
 import ./level_file
 import ./route
-import ./samples { clear_start }
+import ./samples { clear_start, level_with }
 import ./source
 
 // Returns the practice level's opening, and its explanation.
@@ -18,7 +18,7 @@ fn explained(original: Level, route_text: Str, tick: u32) -> (Opening, Text) {
 }
 
 fn explanation(objects: Str, route_text: Str, tick: u32) -> Text {
-  explained(source.parse("empty\nstart 100,0,0 facing 0\n{objects}"), route_text, tick).1
+  explained(level_with(objects), route_text, tick).1
 }
 
 test "an unchanged level says so" {

@@ -1,10 +1,7 @@
 import random
-import ./samples { clear_start }
-import ./source
+import ./samples { clear_start, level_with }
 
 const box = "0,0,0 1,1,1"
-
-fn level_with(objects: Str) -> Level { source.parse("empty\nstart 0,0,0 facing 0\n{objects}") }
 
 fn Game.pending(self) -> List<(Int, Int)> {
   @snapshot(clear_start).pending.map(event => event.order())

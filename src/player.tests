@@ -1,4 +1,5 @@
 import random { Rng }
+import ./samples { level_with }
 import ./source
 
 const foundry: Str = embed "../demo/foundry.txt"
@@ -44,10 +45,6 @@ test "a box can't wrap around the coordinates" {
 
 // ## Dropping
 
-fn level_of(text: Str) -> Level {
-  source.parse("{text}\nstart 0,0,0 facing 0") catch e { panic("{e}") }
-}
-
 // Returns the height at which the feet come to rest.
 fn landing(played: Level, x: i32, y: i32, z: i32) -> Int {
   landed = drop(Point { x, y, z }, played, played.opening.statuses)
@@ -72,40 +69,45 @@ test "a drop has to begin where there's room" {
 test "the thinnest sheet or closed door stops the longest drop, and an open door doesn't" {
   top = i32.max_value() - 56
   sheet = "plane 0,0,32767 -32768\nempty\nplane 0,0,32767 -32767\nsolid\nempty"
-  expect landing(level_of(sheet), 0, 0, top) == -1
+  expect landing(level_with(tree: sheet), 0, 0, top) == -1
 
-  hatch = "{sheet}\ndoor hatch 15,15,6 16,16,7\ndoor beside 16,0,50 17,1,51"
-  expect landing(level_of(hatch), 0, 0, top) == 7
-  expect landing(level_of("{hatch}\nstate hatch open"), 0, 0, top) == -1
+  hatch = "door hatch 15,15,6 16,16,7\ndoor beside 16,0,50 17,1,51"
+  expect landing(level_with(hatch, sheet), 0, 0, top) == 7
+  expect landing(level_with("{hatch}\nstate hatch open", sheet), 0, 0, top) == -1
 }
 
 test "there's no floor if the feet reach the lowest coordinate" {
   z = each(i32.max_value() - 56, 0, lowest + 1)
-  expect landing(level_of("plane 0,0,1 {lowest + 1}\nsolid\nempty"), 0, 0, z) == lowest + 1
-  expect landing(level_of("plane 0,0,1 {lowest}\nsolid\nempty"), 0, 0, z) fails Blocked.no_floor
-  expect landing(level_of("empty"), 0, 0, each(z, lowest)) fails Blocked.no_floor
+  expect landing(level_with(tree: "plane 0,0,1 {lowest + 1}\nsolid\nempty"), 0, 0, z) == lowest + 1
+  expect landing(
+    level_with(tree: "plane 0,0,1 {lowest}\nsolid\nempty"),
+    0,
+    0,
+    z,
+  ) fails Blocked.no_floor
+  expect landing(level_with(), 0, 0, each(z, lowest)) fails Blocked.no_floor
 }
 
 // Slanted slabs and small doors, many of them thin, over a floor.
 fn random_shaft(edit rng: Rng) -> Level {
-  var text = "plane 0,0,1 -300\nsolid\n"
+  var tree = "plane 0,0,1 -300\nsolid\n", doors = ""
   slabs = rng.below(4)
   for _ in 0..slabs {
     normal = "{rng.between(-3, 3)},{rng.between(-3, 3)},{rng.between(1, 9)}"
     offset = rng.between(-900, 900)
     edge = "{rng.between(1, 3)},{rng.between(-3, 3)},{rng.between(-1, 1)} {rng.between(-60, 60)}"
-    text.add("plane {edge}\nplane {normal} {offset}\nempty\n")
-    text.add("plane {normal} {offset + rng.below(4)}\nsolid\nempty\n")
+    tree.add("plane {edge}\nplane {normal} {offset}\nempty\n")
+    tree.add("plane {normal} {offset + rng.below(4)}\nsolid\nempty\n")
   }
 
-  text.add("empty\n")
+  tree.add("empty\n")
   for id in 0..rng.below(4) {
     (x, z) = (rng.between(-40, 40), rng.between(-300, 300))
-    text.add("door d{id} {x},0,{z} {x + 9},9,{z + rng.between(1, 3)}\n")
-    if rng.chance(0.3) { text.add("state d{id} open\n") }
+    doors.add("door d{id} {x},0,{z} {x + 9},9,{z + rng.between(1, 3)}\n")
+    if rng.chance(0.3) { doors.add("state d{id} open\n") }
   }
 
-  level_of(text)
+  level_with(doors, tree)
 }
 
 fn landing_by_units(played: Level, x: i32, y: i32, from: i32) -> Int {

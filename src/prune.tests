@@ -1,6 +1,6 @@
 import io
 import system { FileKind }
-import ./source
+import ./samples { level_with }
 
 fn listed(name: Str, kind: FileKind = :file) -> io.Entry {
   modified = system.FileTime.from_seconds(0)
@@ -33,9 +33,9 @@ test "a split's name in another case is old, unless the split's level was saved 
 }
 
 test "a level could be made from one that has more left, but not from itself" {
-  text = "empty\nstart 0,0,0 facing 0\npickup key 0,0,0 1,1,1\n"
-  original = level_file.decode(level_file.encode(source.parse(text)))
-  later = level_file.decode(level_file.encode(source.parse(text + "state key taken")))
+  key = "pickup key 0,0,0 1,1,1\n"
+  original = level_file.decode(level_file.encode(level_with(key)))
+  later = level_file.decode(level_file.encode(level_with(key + "state key taken")))
   expect could_be_made_from(later, original)
   expect not could_be_made_from(original, later)
   expect not could_be_made_from(original, original)

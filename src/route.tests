@@ -1,8 +1,7 @@
-import ./source
+import ./samples
 
 fn read(text: Str) -> Route {
-  played = source.parse("empty\nstart 0,0,0 facing 0\ndelay timer 1\npickup key 0,0,0 1,1,1")
-  parse(text, played.objects)
+  parse(text, samples.level_with("delay timer 1\npickup key 0,0,0 1,1,1").objects)
 }
 
 fn complaint(text: Str) -> Text {

@@ -1,13 +1,23 @@
-// Random levels for other modules' tests. They're small and densely linked, with short delays, so
-// that loops, ties and repeated signals are common.
+// Levels and routes for other modules' tests.
 import random { Rng }
 import ./geometry { Area, Point, Tree }
 import ./level {
   Action, Id, Kind, Level, Link, Object, Opening, Pending, Positive, Sensor, Start, Status,
 }
+import ./source
 
 // It's outside every object's area.
 pub const clear_start = Start { position: Point { x: 100, y: 0, z: 0 }, facing: 0 }
+
+// Builds a level that begins at `clear_start`, from the source of its objects and of its tree.
+pub fn level_with(objects: Str = "", tree: Str = "empty") -> Level {
+  start = "start {clear_start.position} facing {clear_start.facing}"
+  source.parse("{tree}\n{start}\n{objects}") catch e { panic("a sample is invalid: {e}") }
+}
+
+// ## Random levels
+// They're small and densely linked, with short delays, so that loops, ties and repeated signals are
+// common.
 
 const area = Area { low: Point { x: 0, y: 0, z: 0 }, high: Point { x: 8, y: 8, z: 8 } }
 
