@@ -58,7 +58,8 @@ expect make_jump -o /dev/null > /dev/null
 
 # A file that's named by its descriptor can't be replaced in one step, so it's refused.
 cp old opened
-expect_exit 2 prlimit --fsize=500 "$PROGRAM" make level route --start 64,64,0 -o /dev/fd/3 3<> opened
+expect_exit 2 prlimit --fsize=500 \
+  "$PROGRAM" make level route --start 64,64,0 -o /dev/fd/3 3<> opened
 expect_text err "/dev/fd/3 can't be saved safely"
 expect cmp old opened
 
@@ -110,7 +111,10 @@ ln -s /dev to_dev
 
 for name in folder to_folder_fd; do try_folder $name; done
 for name in to_file to_fd /dev/stdin; do try_file /dev/null $name; done
-for name in /dev/stdout /dev/fd/1 /proc/self/fd/1 folder/it.lvl; do try_file folder/it.lvl $name; done
+for name in /dev/stdout /dev/fd/1 /proc/self/fd/1 folder/it.lvl; do
+  try_file folder/it.lvl $name
+done
+
 for fds in /dev/fd //dev//fd /./dev/./fd /dev/shm/../fd /tmp/../dev/fd to_dev/fd /proc/self/fd; do
   for name in $fds/4 $fds/4/.; do try_folder $name; done
   for name in $fds/0 $fds/3; do try_file /dev/null $name; done
